@@ -1,0 +1,33 @@
+// Where a ladder is. Each ladder is measured in meters from its own corner, with x running away
+// from its wall and y running up, so the rules are the same on both sides of the room.
+import vectors { Vec2, vec2 }
+import ./scene { Rung, middle_rung }
+
+pub type Point = Vec2<F64>
+
+pub table Joint | rung: Rung {
+  foot          | 0
+  knee          | 5
+  top           | 10
+}
+
+// Every ladder is two straight halves. A plain one just never bends at the knee.
+pub data Pose { foot: Point, knee: Point, top: Point }
+
+pub fn Pose.at(self, rung: Rung) -> Point {
+  halves = F64(rung) / F64(middle_rung)
+  if rung <= middle_rung { @foot.mix(@knee, halves) } else { @knee.mix(@top, halves - 1.0) }
+}
+
+// The way up a ladder that rises toward its wall at this many radians.
+pub fn up_slope(slope: F64) -> Point { vec2(-slope.cos(), slope.sin()) }
+
+// How the tip of `up_slope` moves as the slope grows.
+pub fn across_slope(slope: F64) -> Point { vec2(slope.sin(), slope.cos()) }
+
+pub fn distance_to_segment(point: Point, from: Point, to: Point) -> F64 {
+  along = to - from
+  if along.length_squared() == 0.0 { return (point - from).length() }
+  share = ((point - from).dot(along) / along.length_squared()).clamp(0.0, 1.0)
+  (point - from.mix(to, share)).length()
+}
