@@ -1,0 +1,79 @@
+// The two laws of touching: a surface can only push, and its friction has a limit. Every force that
+// a wall or the floor puts on a ladder is a Reaction, and only this file can make one.
+import ./scene { Roughness }
+
+// Far more newtons than any ladder needs. It keeps the claims clear of infinity.
+const strongest = 1e12
+
+// A force on a ladder, in newtons. `push` is straight out of the surface, so a pull is negative.
+pub data Force { push: F64 = 0.0, sideways: F64 = 0.0 }
+
+pub type Grip = apart | holding | slipping
+
+// The most sideways force that a surface can give while it pushes this hard.
+pub fn friction_limit(roughness: Roughness, push: F64) -> F64 { F64(roughness) / 100.0 * push }
+
+pub type Reaction {
+  pub readonly roughness: Roughness,
+  pub readonly grip: Grip,
+  pub readonly push: F64,
+  pub readonly sideways: F64,
+}
+  // A surface never pulls.
+  claim 0.0 <= @push <= strongest
+  // Friction never goes past its limit, and nothing slips until it has reached that limit.
+  claim @sideways.abs() <= friction_limit(@roughness, @push)
+  claim if @grip == :slipping { @sideways.abs() == friction_limit(@roughness, @push) }
+  // A surface that isn't touched does nothing.
+  claim if @grip == :apart { @push == 0.0 and @sideways == 0.0 }
+
+pub fn Reaction.apart(roughness: Roughness) -> Reaction {
+  Reaction { roughness, grip: :apart, push: 0.0, sideways: 0.0 }
+}
+
+pub fn Reaction.force(self) -> Force { Force { push: @push, sideways: @sideways } }
+
+// What it would take to keep one point of a ladder against a surface.
+pub data Demand {
+  // The push that keeps it in contact, if there's no friction.
+  contact: F64,
+  // The force that keeps it in contact and still.
+  hold: Force,
+  // How much less push it needs for each newton of sideways force, since that turns the ladder.
+  relief: F64,
+}
+
+pub fn respond(demand: Demand, roughness: Roughness) -> Reaction {
+  spec can_hold = 0.0 <= demand.hold.push <= strongest
+    and demand.hold.sideways.abs() <= friction_limit(roughness, demand.hold.push)
+  claim result.roughness == roughness
+
+  // It lets go just when staying in contact would take no push, or a pull.
+  claim (result.grip == :apart) == not (demand.contact > 0.0)
+
+  // It slips just when holding it would take more friction than there is.
+  claim (result.grip == :slipping) == (demand.contact > 0.0 and not can_hold)
+  claim if result.grip == :holding { result.force() == demand.hold }
+
+  // Friction acts the way that would have held it, and so never drives a slip.
+  claim if result.grip == :slipping and demand.hold.sideways > 0.0 { result.sideways >= 0.0 }
+  claim if result.grip == :slipping and demand.hold.sideways < 0.0 { result.sideways <= 0.0 }
+
+  if not (demand.contact > 0.0) { return Reaction.apart(roughness) }
+  hold = demand.hold
+  if 0.0 <= hold.push <= strongest and hold.sideways.abs() <= friction_limit(roughness, hold.push) {
+    return Reaction { roughness, grip: :holding, push: hold.push, sideways: hold.sideways }
+  }
+
+  is_forward = hold.sideways > 0.0
+  relief = friction_limit(roughness, if is_forward { demand.relief } else { -demand.relief })
+  push = demand.contact / (1.0 + relief)
+  if not (0.0 <= push <= strongest) { panic("no push can keep this contact") }
+  limit = friction_limit(roughness, push)
+  Reaction { roughness, grip: :slipping, push, sideways: if is_forward { limit } else { -limit } }
+}
+
+// Ice gives no sideways force at all.
+pub proof fn ice_has_no_grip(reaction: Reaction) {
+  claim if reaction.roughness == 0 { reaction.sideways == 0.0 }
+}
