@@ -11,7 +11,7 @@ test "a foot holds right up to its friction, and slips just past it" {
 }
 
 test "a wall that would have to pull does nothing" {
-  expect respond(demand(-0.001, 0.0), 100) == Reaction.apart(100)
+  expect respond(demand(-0.001, 0.0), 90) == Reaction.apart(90)
 }
 
 test "a slipping point is still pushed just enough to keep its contact" {

@@ -15,8 +15,10 @@ pub type Rung = Int where 0 <= it <= top_rung
 pub const upright = 900
 pub type Lean = Int where 0 <= it <= upright
 
-// A coefficient of friction, in hundredths.
-pub type Roughness = Int where 0 <= it <= 100
+// A coefficient of friction, in hundredths. The roughest is like rubber on concrete. As two
+// surfaces near 100, a point jams in their corner, and rigid bodies no longer give an answer.
+pub const roughest = 90
+pub type Roughness = Int where 0 <= it <= roughest
 pub const icy: Roughness = 0
 pub const rough: Roughness = 60
 

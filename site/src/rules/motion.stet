@@ -1,0 +1,185 @@
+// A free ladder, moved on by one small step of time.
+import vectors { vec2 }
+import ./body { Body, Coordinates, Lever }
+import ./contact { Reaction }
+import ./pose { Joint, Point, Pose }
+import ./scene { Ladder, Room, Roughness, Side, room_width }
+import ./solver { Axis, Constraint }
+
+pub const steps_per_second = 1200
+const step_seconds = 1.0 / F64(steps_per_second)
+
+// How fast a kick sends a foot outward, in meters a second.
+const boot_speed = 3.5
+
+// No joint covers this many meters in one step, so a surface that's further off can be ignored.
+const nearby = 0.08
+
+// A joint that arrives slower than this settles, and doesn't knock or bounce.
+const softest_knock = 0.5
+
+// A speed below this is only the solver's rounding.
+const slowest_slide = 1e-7
+
+// The surfaces, as a ladder sees them. The floor gives back some speed, and plaster gives none.
+pub table Face | outward: Point  | along: Point   | offset: F64 | bounce: F64 {
+  wall         | vec2(1.0, 0.0)  | vec2(0.0, 1.0) | 0.0         | 0.0
+  floor        | vec2(0.0, 1.0)  | vec2(1.0, 0.0) | 0.0         | 0.35
+  far_wall     | vec2(-1.0, 0.0) | vec2(0.0, 1.0) | room_width  | 0.0
+}
+
+pub fn Face.gap(self, point: Point) -> F64 { @outward.dot(point) + @offset }
+
+// A surface's force on a joint, during one step.
+pub data Touch {
+  joint: Joint,
+  face: Face,
+  point: Point,
+  reaction: Reaction,
+  // The joint's speed along the surface, and the speed at which it struck, if it has just struck.
+  slide: F64 = 0.0,
+  knock: F64 = 0.0,
+}
+
+pub fn Touch.is_sliding(self) -> Bool {
+  @reaction.grip == :slipping and @slide.abs() > slowest_slide
+}
+
+pub type Motion {
+  pub readonly body: Body,
+  room: Room,
+  side: Side,
+  place: Coordinates,
+  velocity: Coordinates = Coordinates {},
+  // How the velocity changed in the latest step, unless that was sudden.
+  trend: Coordinates = Coordinates {},
+  // Only the surfaces that pushed in the latest step are here.
+  pub readonly touches: List<Touch> = [],
+}
+
+// The ladder at the instant that the hand lets go, with the forces that it's about to feel.
+pub fn Motion.released(ladder: Ladder, room: Room) -> Motion {
+  body = Body(ladder)
+  still = Motion { body, room, side: ladder.side, place: body.held_place(ladder) }
+  var trial = copy still
+  trial.advance(Coordinates {})
+  Motion { ..still, touches: trial.touches }
+}
+
+pub fn Motion.pose(self) -> Pose { @body.pose(@place) }
+pub fn Motion.is_still(self) -> Bool { @velocity.dot(@velocity).sqrt() < slowest_slide }
+
+// The velocity belongs to the middle of the last step, so the place is taken there too.
+pub fn Motion.energy(self) -> F64 {
+  @body.energy(@place - @velocity * (step_seconds / 2.0), @velocity)
+}
+
+pub fn Motion.touch(self, joint: Joint, face: Face) -> Touch? {
+  try @touches.first_where(touch => touch.joint == joint and touch.face == face)
+}
+
+pub fn Motion.step(edit self) { @advance(Coordinates {}) }
+
+// A step in which a boot strikes the foot, away from the wall. It can't hurry a foot that's already
+// as fast as it is.
+pub fn Motion.kick(edit self) {
+  gauge = @body.lever(:foot, @place, @velocity).along(Face.floor.along)
+  effect = @body.acceleration(@place, gauge)
+  shortfall = max(0.0, boot_speed - gauge.dot(@velocity))
+  @advance(effect * (shortfall / gauge.dot(effect)))
+}
+
+// `jolt` is a sudden change of velocity, which the surfaces answer in the same step.
+fn Motion.advance(edit self, jolt: Coordinates) {
+  var touches = @approaches()
+  has_knock = touches.any(touch => touch.knock > 0.0)
+
+  // The velocity is half a step behind the place. A knock makes it useless as a guide to the step.
+  turning = if has_knock { Coordinates {} } else { @velocity + @trend / 2.0 }
+  var constraints = touches.map(touch => @constraint(touch, turning))
+  falling = @body.acceleration(@place, @body.own_load(@place, turning)) * step_seconds
+  velocity = @answer(edit constraints, @velocity + jolt + falling, has_knock)
+  for i, constraint in constraints {
+    touches[i].reaction = constraint.reaction
+    touches[i].slide = constraint.along.excess(velocity)
+  }
+
+  is_smooth = not has_knock and jolt == Coordinates {}
+  @trend = if is_smooth { velocity - @velocity } else { Coordinates {} }
+  @velocity = velocity
+  @place += velocity * step_seconds
+  @touches = touches.filter(touch => touch.reaction.grip != :apart)
+}
+
+// With strong friction, a bounce at a fixed share of the speed can add energy, which is known as
+// Kane's paradox. Such a knock lands dead instead.
+fn Motion.answer(
+  self,
+  edit constraints: List<Constraint>,
+  free: Coordinates,
+  has_knock: Bool,
+) -> Coordinates {
+  velocity = solver.solve(edit constraints, free)
+  if not has_knock or @body.energy(@place, velocity) <= @body.energy(@place, free) {
+    return velocity
+  }
+
+  for edit constraint in constraints {
+    constraint.outward.target = min(constraint.outward.target, 0.0)
+  }
+
+  solver.solve(edit constraints, free)
+}
+
+fn Motion.approaches(self) -> List<Touch> {
+  var touches = List<Touch>()
+  for joint in @body.joints() {
+    lever = @body.lever(joint, @place, @velocity)
+    for face in Face.all {
+      if face.gap(lever.point) < nearby { touches.push(@approach(joint, face, lever)) }
+    }
+  }
+
+  touches
+}
+
+// A touch that may happen in this step, with the last step's reaction as a guess.
+fn Motion.approach(self, joint: Joint, face: Face, lever: Lever) -> Touch {
+  speed = -lever.along(face.outward).dot(@velocity)
+  strikes = speed > softest_knock and speed * step_seconds > face.gap(lever.point)
+  reaction = match @touch(joint, face) {
+    some(last) if last.knock == 0.0 => last.reaction
+    else => Reaction.apart(@roughness(face))
+  }
+
+  Touch { joint, face, point: lever.point, reaction, knock: if strikes { speed } else { 0.0 } }
+}
+
+fn Motion.roughness(self, face: Face) -> Roughness {
+  @room.roughness(match face {
+    :wall => @side.wall
+    :floor => :floor
+    :far_wall => @side.far_wall
+  })
+}
+
+fn Motion.constraint(self, touch: Touch, turning: Coordinates) -> Constraint {
+  (face, lever) = (touch.face, @body.lever(touch.joint, @place, turning))
+  closing = -face.gap(touch.point) / step_seconds
+  Constraint {
+    outward: @axis(
+      lever,
+      face.outward,
+      if touch.knock > 0.0 { touch.knock * face.bounce } else { closing },
+    ),
+    along: @axis(lever, face.along, 0.0),
+    reaction: touch.reaction,
+  }
+}
+
+// A joint moves on an arc during the step. Allowing for that keeps a gripped foot from creeping.
+fn Motion.axis(self, lever: Lever, direction: Point, speed: F64) -> Axis {
+  gauge = lever.along(direction)
+  effect = @body.acceleration(@place, gauge) * step_seconds
+  Axis { gauge, effect, target: speed - lever.swing.dot(direction) * step_seconds / 2.0 }
+}

@@ -1,0 +1,166 @@
+// These compare the simulation with answers that are worked out on paper.
+import ./body { gravity }
+import ./scene { Lean, Rung }
+
+fn Motion.run(edit self, seconds: F64) {
+  for _ in 0..(seconds * F64(steps_per_second)).to_int_clamped() { @step() }
+}
+
+fn force_on(motion: Motion, joint: Joint, face: Face) -> (F64, F64) {
+  touch = motion.touch(joint, face) else return (0.0, 0.0)
+  (touch.reaction.push, touch.reaction.sideways)
+}
+
+// How far the foot goes in the quarter second after the ladder is let go.
+fn foot_travel(ladder: Ladder, room: Room) -> F64 {
+  var motion = Motion.released(ladder, room)
+  start = motion.pose().foot
+  motion.run(0.25)
+  (motion.pose().foot - start).length()
+}
+
+test "an icy wall pushes a standing ladder with half its weight times the cotangent" {
+  motion = Motion.released(Ladder { lean: 600 }, Room { floor: 60 })
+  (weight, thrust) = (12.0 * gravity, 6.0 * gravity / 3.0.sqrt())
+  (wall, floor) = (force_on(motion, :top, :wall), force_on(motion, :foot, :floor))
+  expect wall.0.is_near(thrust, 1e-4) and wall.1 == 0.0
+  expect floor.0.is_near(weight, 1e-4) and floor.1.is_near(-thrust, 1e-4)
+}
+
+// With its center of mass a share s of the way up, a ladder stands if the tangent of its lean is at
+// least (s - (1 - s) * floor * wall) / floor.
+fn least_standing_tangent(ladder: Ladder, room: Room) -> F64 {
+  rails = 3.0 * ladder.meters()
+  var mass = rails, moment = rails / 2.0
+  for rung in ladder.cans {
+    mass += F64(ladder.can_mass)
+    moment += F64(ladder.can_mass) * F64(rung) / 10.0
+  }
+
+  wall = F64(if ladder.side == :left { room.left_wall } else { room.right_wall }) / 100.0
+  (share, floor) = (moment / mass, F64(room.floor) / 100.0)
+  (share - (1.0 - share) * floor * wall) / floor
+}
+
+test "a foot slips just below the textbook's angle, and holds just above it" (
+  given: Ladder,
+  room: Room,
+) {
+  degrees = least_standing_tangent(given, room).atan().to_degrees()
+  if not (2.0 < degrees < 88.0) { return }
+  steep = Lean((degrees * 10.0 + 0.2).ceil().to_int_clamped())
+  flat = Lean((degrees * 10.0 - 0.2).floor().to_int_clamped())
+  expect foot_travel(Ladder { ..given, is_hinged: false, lean: steep }, room) < 1e-9
+  expect foot_travel(Ladder { ..given, is_hinged: false, lean: flat }, room) > 1e-7
+}
+
+// The top's height at the wall's last push, as a share of its starting height.
+fn parting_share(ladder: Ladder) -> F64 {
+  var motion = Motion.released(ladder, Room {})
+  start = motion.pose().top.y
+  var last = start
+  while motion.touch(:top, :wall) is some(touch) {
+    last = touch.point.y
+    motion.step()
+  }
+
+  last / start
+}
+
+test "on ice, a balanced ladder leaves the wall at two thirds of its starting height" {
+  ladder = Ladder { lean: each(300, 600, 850), length: each(250, 450) }
+  expect parting_share(ladder).is_near(2.0 / 3.0, 0.003)
+  expect parting_share(Ladder { ..ladder, cans: Set.of([1, 9]) }).is_near(2.0 / 3.0, 0.003)
+}
+
+// The wall's push is what speeds the center of mass sideways. So the ladder leaves at the lean
+// where a ladder that was tied to the wall would have its greatest sideways speed.
+test "with a can off center, it leaves when the wall would have to pull" {
+  rung = each(1, 9)
+  at = F64(rung) / 10.0
+  center = (12.0 * 0.5 + 10.0 * at) / 22.0
+  spread = (12.0 / 3.0 + 10.0 * at * at) / 22.0 - center * center
+  start = 60.0.to_radians().sin()
+  fastest = List.filled_by(1000, i => i).max_by(thousandths => {
+    rise = start * F64(thousandths) / 1000.0
+    inertia = spread + ((1.0 - center) * rise).powi(2) + center * center * (1.0 - rise * rise)
+    rise * rise * (start - rise) / inertia
+  }) else panic("the range is empty")
+
+  expect parting_share(Ladder { lean: 600, cans: Set.of([rung]) })
+    .is_near(F64(fastest) / 1000.0, 0.004)
+}
+
+test "once it has left an icy wall, nothing changes a ladder's sideways speed" {
+  var motion = Motion.released(Ladder { lean: 600 }, Room {})
+  while motion.touch(:top, :wall) is not none { motion.step() }
+
+  // The center leaves with a speed of sin(lean) * sqrt(g * height) / 3.
+  speed = motion.velocity.x
+  expect speed.is_near((gravity * 12.0.sqrt()).sqrt() * 3.0.sqrt() / 6.0, 0.005)
+  motion.run(1.0)
+  expect motion.velocity.x.is_near(speed, 1e-9) and motion.pose().top.x > 0.5
+}
+
+test "a hinged ladder stands as an arch, if the floor can take its thrust" {
+  // The halves rise at 70 and 40 degrees, and each weighs 6 kilograms.
+  arch = Ladder { is_hinged: true, bend: 30, lean: 550 }
+  thrust = 6.0 * gravity / (70.0.to_radians().tan() - 40.0.to_radians().tan())
+  expect force_on(Motion.released(arch, Room { left_wall: 60, floor: 60 }), :top, :wall).0
+    .is_near(thrust, 1e-3)
+
+  // The floor carries 90.2 + 29.4 newtons less 5.3, so it needs a friction of 0.27.
+  expect foot_travel(arch, Room { left_wall: 60, floor: 28 }) < 1e-9
+  expect foot_travel(arch, Room { left_wall: 60, floor: 26 }) > 1e-4
+}
+
+// Whatever happens, the surfaces don't give way, and they never add energy.
+test "a kicked ladder stays in the room, and obeys its contacts" (ladder: Ladder, room: Room) {
+  set_time_limit(120s)
+  var motion = Motion.released(ladder, room)
+  motion.kick()
+  energy = motion.energy()
+  for _ in 0..2 * steps_per_second {
+    motion.step()
+    pose = motion.pose()
+    for point in [pose.foot, pose.knee, pose.top] {
+      for face in Face.all { expect face.gap(point) > -1e-3 }
+    }
+
+    expect motion.energy() < energy * 1.002
+    for touch in motion.touches {
+      if touch.reaction.grip == :holding { expect touch.slide.abs() < 1e-4 }
+      expect touch.reaction.sideways * touch.slide <= 1e-4 * touch.reaction.push
+    }
+  }
+}
+
+test "a heavy top that whips round its hinge gains no energy" {
+  cans: Set<Rung> = Set.of([2, 9, 10])
+  ladder = Ladder { length: 250, is_hinged: true, bend: 11, lean: 0, cans, can_mass: 28 }
+  var motion = Motion.released(ladder, Room {})
+  motion.kick()
+  energy = motion.energy()
+  for _ in 0..100 {
+    motion.step()
+    expect motion.energy() < energy * 1.002
+  }
+}
+
+test "a hard knock on a rough floor gains no energy" {
+  ladder = Ladder {
+    length: 324,
+    is_hinged: true,
+    bend: 90,
+    lean: 696,
+    cans: Set.of([each(0..=10)]),
+    can_mass: 40,
+  }
+
+  var motion = Motion.released(ladder, Room { left_wall: 90, floor: 90 })
+  for _ in 0..steps_per_second {
+    before = motion.energy()
+    motion.step()
+    expect motion.energy() < before * 1.002 + 1e-9
+  }
+}
