@@ -1,6 +1,6 @@
 // A free ladder, moved on by one small step of time.
 import vectors { vec2 }
-import ./body { Body, Coordinates, Lever }
+import ./body { Body, Coordinates, Lever, gravity }
 import ./contact { Reaction }
 import ./pose { Joint, Point, Pose }
 import ./scene { Ladder, Room, Roughness, Side, room_width }
@@ -9,8 +9,10 @@ import ./solver { Axis, Constraint }
 pub const steps_per_second = 1200
 const step_seconds = 1.0 / F64(steps_per_second)
 
-// How fast a kick sends a foot outward, in meters a second.
-const boot_speed = 3.5
+// A boot shoves the foot outward for a quarter of a second, with a force of the ladder's whole
+// weight. It can't hurry a foot that's already going at its own speed, in meters a second.
+const boot_steps = steps_per_second / 4
+const boot_speed = 3.0
 
 // No joint covers this many meters in one step, so a surface that's further off can be ignored.
 const nearby = 0.08
@@ -51,8 +53,9 @@ pub type Motion {
   side: Side,
   place: Coordinates,
   velocity: Coordinates = Coordinates {},
-  // How the velocity changed in the latest step, unless that was sudden.
+  // How the velocity changed in the latest step, unless that was by a knock.
   trend: Coordinates = Coordinates {},
+  boot_steps_left: Int = 0,
   // Only the surfaces that pushed in the latest step are here.
   pub readonly touches: List<Touch> = [],
 }
@@ -62,8 +65,15 @@ pub fn Motion.released(ladder: Ladder, room: Room) -> Motion {
   body = Body(ladder)
   still = Motion { body, room, side: ladder.side, place: body.held_place(ladder) }
   var trial = copy still
-  trial.advance(Coordinates {})
+  trial.step()
   Motion { ..still, touches: trial.touches }
+}
+
+// Whether it stays where it is, if it's at rest now and is left alone.
+pub fn Motion.is_steady(self) -> Bool {
+  var trial = copy self
+  trial.step()
+  trial.is_still()
 }
 
 pub fn Motion.pose(self) -> Pose { @body.pose(@place) }
@@ -78,37 +88,37 @@ pub fn Motion.touch(self, joint: Joint, face: Face) -> Touch? {
   try @touches.first_where(touch => touch.joint == joint and touch.face == face)
 }
 
-pub fn Motion.step(edit self) { @advance(Coordinates {}) }
+pub fn Motion.kick(edit self) { @boot_steps_left = boot_steps }
+pub fn Motion.is_being_kicked(self) -> Bool { @boot_steps_left > 0 }
 
-// A step in which a boot strikes the foot, away from the wall. It can't hurry a foot that's already
-// as fast as it is.
-pub fn Motion.kick(edit self) {
-  gauge = @body.lever(:foot, @place, @velocity).along(Face.floor.along)
-  effect = @body.acceleration(@place, gauge)
-  shortfall = max(0.0, boot_speed - gauge.dot(@velocity))
-  @advance(effect * (shortfall / gauge.dot(effect)))
-}
-
-// `jolt` is a sudden change of velocity, which the surfaces answer in the same step.
-fn Motion.advance(edit self, jolt: Coordinates) {
+pub fn Motion.step(edit self) {
   var touches = @approaches()
   has_knock = touches.any(touch => touch.knock > 0.0)
 
   // The velocity is half a step behind the place. A knock makes it useless as a guide to the step.
   turning = if has_knock { Coordinates {} } else { @velocity + @trend / 2.0 }
   var constraints = touches.map(touch => @constraint(touch, turning))
-  falling = @body.acceleration(@place, @body.own_load(@place, turning)) * step_seconds
-  velocity = @answer(edit constraints, @velocity + jolt + falling, has_knock)
+  load = @body.own_load(@place, turning) + @boot_load()
+  free = @velocity + @body.acceleration(@place, load) * step_seconds
+  velocity = @answer(edit constraints, free, has_knock)
   for i, constraint in constraints {
     touches[i].reaction = constraint.reaction
     touches[i].slide = constraint.along.excess(velocity)
   }
 
-  is_smooth = not has_knock and jolt == Coordinates {}
-  @trend = if is_smooth { velocity - @velocity } else { Coordinates {} }
+  @trend = if has_knock { Coordinates {} } else { velocity - @velocity }
   @velocity = velocity
   @place += velocity * step_seconds
   @touches = touches.filter(touch => touch.reaction.grip != :apart)
+  if @is_being_kicked() { @boot_steps_left -= 1 }
+}
+
+fn Motion.boot_load(self) -> Coordinates {
+  if not @is_being_kicked() { return Coordinates {} }
+  gauge = @body.lever(:foot, @place, @velocity).along(Face.floor.along)
+  speed_per_newton = gauge.dot(@body.acceleration(@place, gauge)) * step_seconds
+  to_keep_up = (boot_speed - gauge.dot(@velocity)) / speed_per_newton
+  gauge * to_keep_up.clamp(0.0, @body.mass * gravity)
 }
 
 // With strong friction, a bounce at a fixed share of the speed can add energy, which is known as

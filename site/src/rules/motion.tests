@@ -1,5 +1,4 @@
 // These compare the simulation with answers that are worked out on paper.
-import ./body { gravity }
 import ./scene { Lean, Rung }
 
 fn Motion.run(edit self, seconds: F64) {
@@ -114,20 +113,22 @@ test "a hinged ladder stands as an arch, if the floor can take its thrust" {
   expect foot_travel(arch, Room { left_wall: 60, floor: 26 }) > 1e-4
 }
 
-// Whatever happens, the surfaces don't give way, and they never add energy.
+// Whatever happens, the surfaces don't give way, and only the boot adds energy.
 test "a kicked ladder stays in the room, and obeys its contacts" (ladder: Ladder, room: Room) {
   set_time_limit(120s)
   var motion = Motion.released(ladder, room)
   motion.kick()
-  energy = motion.energy()
+  var energy = motion.energy()
   for _ in 0..2 * steps_per_second {
+    is_kicked = motion.is_being_kicked()
     motion.step()
+    if is_kicked { energy = motion.energy() }
     pose = motion.pose()
     for point in [pose.foot, pose.knee, pose.top] {
       for face in Face.all { expect face.gap(point) > -1e-3 }
     }
 
-    expect motion.energy() < energy * 1.002
+    expect motion.energy() < energy * 1.002 + 1e-9
     for touch in motion.touches {
       if touch.reaction.grip == :holding { expect touch.slide.abs() < 1e-4 }
       expect touch.reaction.sideways * touch.slide <= 1e-4 * touch.reaction.push
@@ -139,7 +140,7 @@ test "a heavy top that whips round its hinge gains no energy" {
   cans: Set<Rung> = Set.of([2, 9, 10])
   ladder = Ladder { length: 250, is_hinged: true, bend: 11, lean: 0, cans, can_mass: 28 }
   var motion = Motion.released(ladder, Room {})
-  motion.kick()
+  motion.velocity = Coordinates { lower: -13.0, upper: 8.0 }
   energy = motion.energy()
   for _ in 0..100 {
     motion.step()

@@ -1,0 +1,83 @@
+// One ladder's free run, recorded ahead of time so that it can be played, slowed and wound back.
+import ./motion { Motion, Touch, steps_per_second }
+import ./pose { Pose }
+import ./scene { Ladder, Room }
+
+pub const frames_per_second = 240
+
+// A ladder can glide on ice for minutes, so the recording stops this long after the last kick.
+pub const longest_seconds = 10
+
+// It goes on for this many frames after the ladder has come to rest, to be sure that it has.
+const resting_frames = frames_per_second / 4
+
+pub fn seconds(frame: Int) -> F64 { F64(frame) / F64(frames_per_second) }
+
+pub data Frame {
+  motion: Motion,
+  pose: Pose,
+  // What has happened since the frame before.
+  is_kicked: Bool = false,
+  knocks: List<Touch> = [],
+  // How high the top was when its wall last pushed it, if it did. The pose is too coarse for that.
+  push_height: F64? = none,
+}
+
+fn Frame.next(self, is_kicked: Bool) -> Frame {
+  var next = Frame { ..self, is_kicked, knocks: [], push_height: none }
+  if is_kicked { next.motion.kick() }
+  for _ in 0..steps_per_second / frames_per_second {
+    next.motion.step()
+    next.knocks.append(next.motion.touches.filter(touch => touch.knock > 0.0))
+    if next.motion.touch(:top, :wall) is some(touch) { next.push_height = touch.point.y }
+  }
+
+  next.pose = next.motion.pose()
+  next
+}
+
+pub type Film { pub readonly frames: List<Frame> }
+  claim @frames.size >= 1
+
+pub fn Film.new(ladder: Ladder, room: Room, is_kicked: Bool) -> Film {
+  motion = Motion.released(ladder, room)
+  pose = motion.pose()
+  Film { frames: recorded([Frame { motion, pose, push_height: pose.top.y }], is_kicked) }
+}
+
+// The same run as far as this frame, and then another kick.
+pub fn Film.kicked_at(self, frame: Size) -> Film {
+  var frames = List<Frame>()
+  for i in 0..=frame {
+    invariant frames.size == i
+
+    frames.push(@at(i))
+  }
+
+  Film { frames: recorded(frames, true) }
+}
+
+fn recorded(take frames: List<Frame>, is_kicked: Bool) -> List<Frame> {
+  require frames.size >= 1
+  claim result.size >= 1
+
+  var still_for = 0
+  for i in 0..longest_seconds * frames_per_second {
+    next = frames[frames.size - 1].next(is_kicked and i == 0)
+    still_for = if next.motion.is_still() and not next.motion.is_being_kicked() {
+      still_for + 1
+    } else {
+      0
+    }
+
+    frames.push(next)
+    if still_for == resting_frames { break }
+  }
+
+  frames
+}
+
+pub fn Film.last_frame(self) -> Size { @frames.size - 1 }
+
+// A ladder that has stopped stays as it is, while others are still falling.
+pub fn Film.at(self, frame: Size) -> read Frame { @frames[min(frame, @last_frame())] }

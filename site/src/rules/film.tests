@@ -1,0 +1,26 @@
+test "a ladder that stands makes a short film in which nothing moves" {
+  film = Film(Ladder {}, Room { floor: 60 }, false)
+  expect film.last_frame() == resting_frames
+  expect (film.at(9999).pose.foot - film.at(0).pose.foot).length() < 1e-9
+}
+
+test "a ladder on ice clatters down, and stops at the far wall" {
+  film = Film(Ladder {}, Room {}, false)
+  end = film.at(film.last_frame())
+  expect end.motion.is_still() and end.pose.foot.x.is_near(8.0, 0.01) and end.pose.top.y < 1e-6
+  expect film.frames.count(frame => frame.knocks.any(knock => knock.face == :floor)) >= 3
+}
+
+test "a slow glide is cut off after ten seconds" {
+  film = Film(Ladder { lean: 30 }, Room {}, false)
+  expect seconds(film.last_frame()) == 10.0 and not film.at(film.last_frame()).motion.is_still()
+}
+
+test "a second kick keeps what came before it" {
+  once = Film(Ladder {}, Room { floor: 60 }, true)
+  frame = each(80, 1000)
+  twice = once.kicked_at(frame)
+  expect twice.at(frame).pose == once.at(frame).pose and twice.at(frame + 1).is_kicked
+  expect twice.frames.count(it => it.is_kicked) == 2
+  expect twice.at(9999).pose.foot.x > once.at(9999).pose.foot.x + 0.1
+}

@@ -1,0 +1,110 @@
+// What's worth telling about a ladder: what it will do if it's let go, and what it did.
+import ./film { Film }
+import ./motion { Motion }
+import ./pose { Pose }
+import ./scene { Ladder, Room, Roughness, roughest }
+
+// A top has parted once it's this many meters from the wall.
+const clear_of_wall = 0.01
+
+// A top that's lower than this is as good as on the floor.
+const ankle_height = 0.05
+
+pub type Forecast = stands | slips | buckles
+
+pub fn forecast(released: Motion) -> Forecast {
+  if released.is_steady() { return :stands }
+  if released.touches.any(touch => touch.joint == :foot and touch.is_sliding()) {
+    :slips
+  } else {
+    :buckles
+  }
+}
+
+// The smoothest floor on which this ladder would stand, or none if it falls on any floor.
+pub fn least_floor(ladder: Ladder, room: Room) -> Roughness? {
+  floors = List.filled_by(roughest + 1, i => Roughness(i))
+  first =
+    floors.partition_point(floor => not Motion.released(ladder, Room { ..room, floor }).is_steady())
+  try floors.get(first)
+}
+
+pub fn is_leaning(pose: Pose) -> Bool { pose.top.x < clear_of_wall and pose.top.y > ankle_height }
+
+// `share` compares the top's height with where it started.
+pub data Parting { height: F64, share: F64, pose: Pose }
+
+pub type Event =
+  | kicked
+  | slipped
+  | parted(Parting)
+  | returned
+  | landed(speed: F64)
+  | stood
+  | stopped
+  | cut_off
+
+pub data Beat { frame: Size, event: Event }
+
+// The film's turning points, in the order that they happen.
+pub fn beats(film: Film) -> List<Beat> {
+  var found = List<Beat>()
+  for frame, shot in film.frames {
+    if shot.is_kicked { found.push(Beat { frame: frame - 1, event: :kicked }) }
+  }
+
+  if first_slip(film) is some(beat) { found.push(beat) }
+  found.append(wall_beats(film))
+  if first_landing(film) is some(beat) { found.push(beat) }
+  found.push(ending(film))
+  found.sorted_by(beat => beat.frame)
+}
+
+fn first_slip(film: Film) -> Beat? {
+  frame = try film.frames.find_where(it => it.motion.touch(:foot, :floor)?.is_sliding() else false)
+  Beat { frame, event: :slipped }
+}
+
+// Each time that the top leaves its wall, and each time that it comes back.
+fn wall_beats(film: Film) -> List<Beat> {
+  var found = List<Beat>(), last_push: Size = 0, is_away = false
+  for frame, shot in film.frames {
+    if shot.push_height is not none {
+      if is_away and is_leaning(shot.pose) { found.push(Beat { frame, event: :returned }) }
+      (last_push, is_away) = (frame, false)
+    } else if not is_away and shot.pose.top.x > clear_of_wall {
+      // The top takes a while to get clear, so the parting is dated back to the wall's last push.
+      if parting_at(film, last_push) is some(parting) {
+        found.push(Beat { frame: last_push, event: :parted(parting) })
+      }
+
+      is_away = true
+    }
+  }
+
+  found
+}
+
+fn parting_at(film: Film, frame: Size) -> Parting? {
+  (start, height) = (film.at(0).pose.top.y, try film.at(frame).push_height)
+  if min(start, height) < ankle_height { return none }
+  Parting { height, share: height / start, pose: film.at(frame).pose }
+}
+
+// A foot may skip along the floor, but that isn't a landing.
+fn first_landing(film: Film) -> Beat? {
+  for frame, shot in film.frames {
+    if shot.knocks.first_where(it => it.face == :floor and it.joint != :foot) is some(touch) {
+      return Beat { frame, event: :landed(touch.knock) }
+    }
+  }
+
+  none
+}
+
+fn ending(film: Film) -> Beat {
+  last_move = film.frames.find_last_where(it => not it.motion.is_still())
+  frame = last_move else return Beat { frame: 0, event: :stood }
+  if frame == film.last_frame() { return Beat { frame, event: :cut_off } }
+  Beat { frame: frame + 1, event: :stopped }
+}

@@ -1,0 +1,46 @@
+fn events(ladder: Ladder, room: Room, is_kicked: Bool = false) -> List<Event> {
+  beats(Film(ladder, room, is_kicked)).map(beat => beat.event)
+}
+
+test "on ice, a ladder slips, parts at two thirds, lands and stops" {
+  expect events(Ladder { lean: 600 }, Room {})
+      is [:slipped, :parted(parting), :landed(speed), :stopped]
+    and parting.share.is_near(2.0 / 3.0, 0.002)
+    and parting.height.is_near(2.31, 0.01)
+    // It lands with all its energy but for the sideways glide: v * v = 3 g h (1 - sin^2 / 9).
+    and speed.is_near(9.667, 0.02)
+}
+
+test "a ladder that holds just stands" { expect events(Ladder {}, Room { floor: 60 }) == [:stood] }
+
+test "a rough floor catches a kicked foot" {
+  expect events(Ladder {}, Room { floor: 60 }, is_kicked: true) == [:kicked, :slipped, :stopped]
+}
+
+test "a foot that's stopped short rocks the top off the wall and back" {
+  expect events(Ladder {}, Room { floor: 90 }, is_kicked: true)
+    is [:kicked, :slipped, :parted(_), :returned, :stopped]
+}
+
+test "a ladder that's already flat has no height to part from" {
+  expect not events(Ladder { lean: 0 }, Room {}, is_kicked: true).any(it => it is :parted(_))
+}
+
+test "a bare ladder at 60 degrees needs a friction of half its cotangent, which is 0.289" {
+  ladder = Ladder { lean: 600 }
+  expect least_floor(ladder, Room {}) == 29
+  expect forecast(Motion.released(ladder, Room { floor: 29 })) == :stands
+  expect forecast(Motion.released(ladder, Room { floor: 28 })) == :slips
+}
+
+test "a hinged ladder buckles on any floor, if its top can't grip the wall" {
+  ladder = Ladder { is_hinged: true, lean: 600, bend: 50 }
+  expect least_floor(ladder, Room {}) is none
+  expect forecast(Motion.released(ladder, Room { floor: 90 })) == :buckles
+}
+
+test "the forecast agrees with the film" (ladder: Ladder, room: Room) {
+  set_time_limit(120s)
+  stands = forecast(Motion.released(ladder, room)) == :stands
+  expect stands == (events(ladder, room) == [:stood])
+}
