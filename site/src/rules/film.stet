@@ -23,6 +23,13 @@ pub data Frame {
   push_height: F64? = none,
 }
 
+// The ladder as it's held, with the forces that it would feel if it were let go.
+pub fn Frame.first(ladder: Ladder, room: Room) -> Frame {
+  motion = Motion.released(ladder, room)
+  pose = motion.pose()
+  Frame { motion, pose, push_height: pose.top.y }
+}
+
 fn Frame.next(self, is_kicked: Bool) -> Frame {
   var next = Frame { ..self, is_kicked, knocks: [], push_height: none }
   if is_kicked { next.motion.kick() }
@@ -40,9 +47,7 @@ pub type Film { pub readonly frames: List<Frame> }
   claim @frames.size >= 1
 
 pub fn Film.new(ladder: Ladder, room: Room, is_kicked: Bool) -> Film {
-  motion = Motion.released(ladder, room)
-  pose = motion.pose()
-  Film { frames: recorded([Frame { motion, pose, push_height: pose.top.y }], is_kicked) }
+  Film { frames: recorded([Frame.first(ladder, room)], is_kicked) }
 }
 
 // The same run as far as this frame, and then another kick.

@@ -1,0 +1,26 @@
+// Reads the drawing back, in meters from the room's left corner.
+import test_tabs { BrowserTab, css }
+import vectors { Vec2, vec2 }
+
+pub const blackboard = "The blackboard"
+
+// The points of the one path that the selector matches.
+pub fn points(tab: BrowserTab, selector: Str) -> List<Vec2<F64>> {
+  path = tab.attribute(css(selector), "d") else panic("{selector} isn't a path")
+  var found = List<Vec2<F64>>()
+  for pair in path.replace("M", "L").split('L') {
+    (x, some(y)) = pair.cut(' ') else continue
+    found.push(vec2(number(x), -number(y)) / 1000.0)
+  }
+
+  found
+}
+
+fn number(text: Str) -> F64 { text.to_float() else panic("{text} isn't a number") }
+
+// The foot, the knee and the top of a ladder.
+pub fn rail(tab: BrowserTab, index: Int = 0) -> List<Vec2<F64>> {
+  points(tab, ".ladder-{index} .rail.front")
+}
+
+pub fn is_at(point: Vec2<F64>, x: F64, y: F64) -> Bool { (point - vec2(x, y)).length() < 0.005 }

@@ -1,0 +1,53 @@
+// From meters to the drawing, whose unit is a millimeter and whose y runs down from the floor.
+import vectors { vec2 }
+import ./pose { Point }
+import ./scene { Side, room_width }
+
+// The part of the drawing that the board shows.
+pub const left = -500.0
+pub const top = -4900.0
+pub const width = 9000.0
+pub const height = 5400.0
+
+// The physics is flat. To give a ladder its second rail and a wall its face, the back of the room
+// is drawn as a smaller copy of the front.
+const vanishing_point = vec2(4000.0, -3600.0)
+const depth = 0.07
+
+pub fn behind(spot: Point) -> Point { spot.mix(vanishing_point, depth) }
+
+// Where a point that's measured from this side's corner is drawn.
+pub fn spot(side: Side, point: Point) -> Point { vec2(across(side, point.x), -point.y) * 1000.0 }
+
+// The reverse of `spot`.
+pub fn measure(side: Side, at: Point) -> Point { vec2(across(side, at.x / 1000.0), -at.y / 1000.0) }
+
+fn across(side: Side, x: F64) -> F64 {
+  if side == :left { x } else { room_width - x }
+}
+
+// 1 if away from this side's wall is to the right, and -1 if it's to the left.
+pub fn outward(side: Side) -> F64 {
+  if side == :left { 1.0 } else { -1.0 }
+}
+
+pub fn coordinates(at: Point) -> Text {
+  "{at.x.round().to_int_clamped()} {at.y.round().to_int_clamped()}"
+}
+
+// An SVG path through these spots.
+pub fn line(spots: [Point]) -> Text {
+  var path = ""
+  for at in spots {
+    path.add(if path.is_empty() { "M" } else { "L" })
+    path.add(coordinates(at))
+  }
+
+  path
+}
+
+pub fn curve(side: Side, points: [Point]) -> Text { line(points.map(point => spot(side, point))) }
+
+expect curve(:left, [vec2(1.0, 0.0), vec2(0.0, 2.5)]) == "M1000 0L0 -2500"
+expect curve(:right, [vec2(1.0, 0.0), vec2(0.0, 2.5)]) == "M7000 0L8000 -2500"
+expect measure(:right, spot(:right, vec2(1.5, 2.0))) == vec2(1.5, 2.0)

@@ -1,0 +1,21 @@
+.frame {
+  position: relative;
+  padding: 9px;
+  border-radius: 12px;
+  background: linear-gradient(160deg, #9a6d42, #6b4527 55%, #84592f);
+  box-shadow: 0 10px 30px #0007, inset 0 1px 0 #fff3;
+}
+
+svg {
+  display: block;
+  width: 100%;
+  border-radius: 5px;
+  background:
+    radial-gradient(45% 30% at 70% 28%, #ffffff0b, transparent),
+    radial-gradient(35% 40% at 32% 62%, #ffffff08, transparent),
+    var(--slate);
+  font-family: var(--font-heading);
+  font-style: italic;
+  user-select: none;
+  -webkit-user-select: none;
+}

@@ -1,0 +1,17 @@
+// How things are named and measured on the page.
+import ../rules/scene { Roughness, Rung, icy, rough, top_rung }
+
+pub fn letter(index: Size) -> Str { ["A", "B", "C"][index] }
+
+pub fn rung_name(rung: Rung) -> Text {
+  if rung == 0 { "the foot" } else if rung == top_rung { "the top" } else { "rung {rung}" }
+}
+
+pub fn friction(roughness: Roughness) -> Text { (F64(roughness) / 100.0).to_fixed(2) }
+
+pub fn finish(roughness: Roughness) -> Str {
+  if roughness == icy { "icy" } else if roughness < rough { "smooth" } else { "rough" }
+}
+
+// Each rung has its own color of chalk, from red at the foot to violet at the top.
+pub fn hue(rung: Rung) -> Int { [0, 22, 44, 70, 115, 165, 195, 225, 320, 290, 262][rung] }
