@@ -1,5 +1,6 @@
 // The Slipping Ladder. rules/ has the geometry and the physics, state/ has what changes as the
 // page is used, and views/ draws it.
+import ./views/controls { Controls }
 import ./views/stage { Stage }
 
 view Page() {
@@ -9,6 +10,7 @@ view Page() {
     </header>
     <div class="theater">
       <Stage/>
+      <Controls/>
     </div>
   </main>
 }

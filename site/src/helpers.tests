@@ -1,8 +1,20 @@
 // Reads the drawing back, in meters from the room's left corner.
-import test_tabs { BrowserTab, css }
+import test_tabs { BrowserTab, css, role }
 import vectors { Vec2, vec2 }
 
-pub const blackboard = "The blackboard"
+pub fn point_to(tab: BrowserTab, x: F64, y: F64) {
+  tab.point_at(role(:img, "The blackboard"), x * 1000.0, -y * 1000.0)
+}
+
+pub fn press_at(tab: BrowserTab, x: F64, y: F64) {
+  point_to(tab, x, y)
+  tab.pointer_down()
+}
+
+// One chalk's trace in the "guided" or the "free" run.
+pub fn trace_of(tab: BrowserTab, run: Str, rung: Int, index: Int = 0) -> List<Vec2<F64>> {
+  points(tab, ".marks-{index} .{run} .trace[data-rung='{rung}']")
+}
 
 // The points of the one path that the selector matches.
 pub fn points(tab: BrowserTab, selector: Str) -> List<Vec2<F64>> {

@@ -16,6 +16,10 @@ svg {
     var(--slate);
   font-family: var(--font-heading);
   font-style: italic;
+  touch-action: none;
   user-select: none;
   -webkit-user-select: none;
 }
+
+.over-ladder { cursor: grab }
+.dragging { cursor: grabbing }

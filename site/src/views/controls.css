@@ -1,0 +1,1 @@
+.controls { display: flex; flex-wrap: wrap; align-items: center; gap: 0.5rem }

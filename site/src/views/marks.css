@@ -1,0 +1,5 @@
+path { fill: none; stroke-linecap: round; stroke-linejoin: round }
+.copy { stroke-width: 9 }
+.guided .copy { stroke: var(--ideal); opacity: 0.2 }
+.guided .trace { stroke-width: 22; stroke-dasharray: 55 70 }
+.astroid { stroke: var(--ideal); stroke-width: 16; opacity: 0.75 }

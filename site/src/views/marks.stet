@@ -1,0 +1,55 @@
+// The chalk that one ladder has left on the board.
+import ../rules/board { Run }
+import ../rules/ideal
+import ../rules/pose { Pose }
+import ../rules/scene { Ladder, Side }
+import ../rules/sketch { curve }
+import ../state/session
+import ./words
+
+// A guided ladder leaves a faint copy every two and a half degrees.
+const leans_between_copies = 25
+
+pub view Marks(index: Size, ladder: Ladder) {
+  <g class="marks-{index}">
+    <g class="guided">
+      <Copies side={ladder.side} poses={guided_copies(ladder)}/>
+      if not ladder.is_hinged and ladder.sweep is some(sweep) {
+        <path
+          class="astroid"
+          d={curve(ladder.side, ideal.samples(sweep).map(lean => ideal.astroid_at(ladder, lean)))}
+        />
+      }
+      <Traces index={index} side={ladder.side} run={:guided} frame={0}/>
+    </g>
+  </g>
+}
+
+fn guided_copies(ladder: Ladder) -> List<Pose> {
+  var poses = List<Pose>()
+  for lean in 0..=scene.upright by leans_between_copies {
+    if ladder.has_swept(lean) { poses.push(ideal.pose_at(ladder, lean)) }
+  }
+
+  poses
+}
+
+// Each copy is a path of its own, so that they build up where they crowd together.
+view Copies(side: Side, poses: List<Pose>) {
+  for i, pose in poses key i {
+    <path class="copy" d={curve(side, [pose.foot, pose.knee, pose.top])}/>
+  }
+}
+
+view Traces(index: Size, side: Side, run: Run, frame: Size) {
+  for trace in session.board.traces(index, run, frame) key trace.rung {
+    if trace.points.size > 1 {
+      <path
+        class="trace"
+        data-rung={trace.rung}
+        stroke="hsl({words.hue(trace.rung)} 95% 76%)"
+        d={curve(side, trace.points)}
+      />
+    }
+  }
+}
