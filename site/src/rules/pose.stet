@@ -19,6 +19,14 @@ pub fn Pose.at(self, rung: Rung) -> Point {
   if rung <= middle_rung { @foot.mix(@knee, halves) } else { @knee.mix(@top, halves - 1.0) }
 }
 
+// How far the joint that differs most is from its place in the other pose.
+pub fn Pose.distance_to(self, other: Pose) -> F64 {
+  max(
+    (@foot - other.foot).length(),
+    max((@knee - other.knee).length(), (@top - other.top).length()),
+  )
+}
+
 // The way up a ladder that rises toward its wall at this many radians.
 pub fn up_slope(slope: F64) -> Point { vec2(-slope.cos(), slope.sin()) }
 

@@ -60,6 +60,9 @@ pub fn move(event: PointerEvent) {
 
   if event.id != held.pointer { return }
   if not held.is_drag and (vec2(event.x, event.y) - held.pixel).length() < tap_slack { return }
+
+  // If a key has let the ladder go in the middle of a drag, the hand doesn't snatch it back.
+  if held.is_drag and session.is_free { return }
   @press = Press { ..held, is_drag: true }
   @hovered = none
   if held.target is :rung(index, rung) and session.ladders.get(index) is some(ladder) {

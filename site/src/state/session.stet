@@ -1,10 +1,12 @@
 // The board, and what the teacher is doing with it.
 import ../rules/board { Board }
-import ../rules/film { Frame }
+import ../rules/film { Frame, frames_per_second }
 import ../rules/scene { Ladder, Lean, Room, Scene, upright }
 
 // In tenths of a degree a second.
 const tour_speed = 420.0
+
+const slow_pace = 0.25
 
 pub var board = Board(Scene {
   room: Room { floor: 20 },
@@ -14,8 +16,24 @@ pub var board = Board(Scene {
 pub live room = @board.scene.room
 pub live ladders = @board.scene.ladders
 
+// The ladders are either held at their leans, or shown at some moment of the free run.
+pub var is_free = false
+pub var is_playing = false
+pub var is_slow = false
+
+// In frames of the free run. It stays put while the ladders are held, and so do their free traces.
+var playhead = 0.0
+pub live frame: Size = @playhead.to_int_clamped(0, @last_frame)
+pub live last_frame: Size = @board.fall?.last_frame() else 0
+
+live held_shots = @ladders.map(ladder => Frame.first(ladder, @room))
+
 // Each ladder as it's to be drawn now.
-pub live shots = @ladders.map(ladder => Frame.first(ladder, @room))
+pub live shots: List<Frame> = if @is_free and @board.fall is some(fall) {
+  fall.flights.map(it => it.film.at(@frame))
+} else {
+  @held_shots
+}
 
 // The ladder that the panels are about.
 pub var selected: Size = 0
@@ -27,7 +45,7 @@ pub fn select(index: Size) {
 
 // Takes a ladder in hand, and moves it through the ideal motion to this lean.
 pub fn guide(index: Size, lean: Lean) {
-  tour.stop()
+  stand_up()
   if index < @ladders.size { @board.guide(index, lean) }
 }
 
@@ -35,6 +53,7 @@ pub fn guide(index: Size, lean: Lean) {
 pub action tour() {
   skip if running
 
+  (@is_free, @is_playing) = (false, false)
   homes = @ladders.map(it => it.lean)
   await glide_to(homes.map(_ => Lean(upright)))
   await glide_to(homes.map(_ => Lean(0)))
@@ -57,7 +76,60 @@ fn glide_to(goals: List<Lean>) {
 // The seconds between two animation frames. A hidden tab gets none, so a long gap is cut short.
 fn elapsed(last_time: F64, now: F64) -> F64 { min(now - last_time, 100.0) / 1000.0 }
 
-pub fn wipe() {
+pub fn stand_up() {
   tour.stop()
+  (@is_free, @is_playing) = (false, false)
+}
+
+pub fn let_go() { drop(is_kicked: false) }
+
+// A ladder that's still on its wall is kicked where it is. Otherwise they all start over.
+pub fn kick() {
+  if not (@is_free and (@board.fall?.has_leaner(@frame) else false)) {
+    return drop(is_kicked: true)
+  }
+
+  frame_now = @frame
+  @board.kick_again(frame_now)
+  @is_playing = true
+}
+
+fn drop(is_kicked: Bool = false) {
+  tour.stop()
+  @board.let_go(is_kicked)
+  (@playhead, @is_free, @is_playing) = (0.0, true, true)
+}
+
+pub fn wind_to(to: Size) {
+  if @board.fall is none { return }
+  tour.stop()
+  (@playhead, @is_free, @is_playing) = (F64(min(to, @last_frame)), true, false)
+}
+
+pub fn play_or_pause() {
+  if @board.fall is none { return }
+  was_playing = @is_playing
+  wind_to(if @frame == @last_frame { 0 } else { @frame })
+  @is_playing = not was_playing
+}
+
+pub fn toggle_slow() { @is_slow = not @is_slow }
+
+task play {
+  run while @is_playing
+
+  var last_time = await Window.next_frame()
+  while @frame < @last_frame {
+    now = await Window.next_frame()
+    pace = F64(frames_per_second) * (if @is_slow { slow_pace } else { 1.0 })
+    @playhead = min(@playhead + elapsed(last_time, now) * pace, F64(@last_frame))
+    last_time = now
+  }
+
+  @is_playing = false
+}
+
+pub fn wipe() {
+  stand_up()
   @board.wipe()
 }

@@ -1,1 +1,6 @@
-.controls { display: flex; flex-wrap: wrap; align-items: center; gap: 0.5rem }
+.controls, .actions, .timeline { display: flex; align-items: center; gap: 0.4rem }
+.controls, .actions { flex-wrap: wrap }
+.timeline { flex: 1 1 17rem }
+.timeline input { flex: 1; width: 0; min-width: 0 }
+.clock { min-width: 3.4em; text-align: right; color: var(--muted-foreground) }
+.primary { padding-inline: 1.3rem; font-weight: 700 }

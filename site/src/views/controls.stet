@@ -1,12 +1,52 @@
-// The buttons under the board.
+// The buttons under the board, and the timeline of the free run.
 import icons { Icon }
 import ../state/session
+import ./words
 
 pub view Controls() {
   <div class="controls">
-    <button disabled={session.tour.running} on.click={session.tour()}>
-      <Icon name={icons.hand}/>"Guide"
+    <div class="actions">
+      <button class="primary" on.click={session.kick()}>
+        <Icon name={icons.footprints}/>"Kick"
+      </button>
+      <button on.click={session.let_go()}><Icon name={icons.arrow_down_to_line}/>"Let go"</button>
+      <button disabled={session.tour.running} on.click={session.tour()}>
+        <Icon name={icons.hand}/>"Guide"
+      </button>
+      <button disabled={not session.is_free} on.click={session.stand_up()}>
+        <Icon name={icons.rotate_ccw}/>"Stand up"
+      </button>
+      <button class="ghost" on.click={session.wipe()}><Icon name={icons.eraser}/>"Wipe"</button>
+    </div>
+    <Timeline/>
+  </div>
+}
+
+view Timeline() {
+  is_blank = session.board.fall is none
+
+  <div class="timeline">
+    <button
+      class="icon ghost"
+      aria-label={if session.is_playing { "Pause" } else { "Play" }}
+      disabled={is_blank}
+      on.click={session.play_or_pause()}
+    >
+      <Icon name={if session.is_playing { icons.pause } else { icons.play }}/>
     </button>
-    <button class="ghost" on.click={session.wipe()}><Icon name={icons.eraser}/>"Wipe"</button>
+    <input
+      type="range"
+      aria-label="Time"
+      aria-valuetext={words.time(session.frame)}
+      min="0"
+      max={session.last_frame}
+      disabled={is_blank}
+      value={session.frame}
+      on.input={session.wind_to(value)}
+    />
+    <span class="clock number">{words.time(session.frame)}</span>
+    <button class="ghost" aria-pressed={session.is_slow} on.click={session.toggle_slow()}>
+      <Icon name={icons.snail}/>"Slow"
+    </button>
   </div>
 }

@@ -3,3 +3,5 @@ path { fill: none; stroke-linecap: round; stroke-linejoin: round }
 .guided .copy { stroke: var(--ideal); opacity: 0.2 }
 .guided .trace { stroke-width: 22; stroke-dasharray: 55 70 }
 .astroid { stroke: var(--ideal); stroke-width: 16; opacity: 0.75 }
+.free .copy { stroke: var(--real); opacity: 0.2 }
+.free .trace { stroke-width: 27 }

@@ -10,6 +10,9 @@ import ./words
 // A guided ladder leaves a faint copy every two and a half degrees.
 const leans_between_copies = 25
 
+// A free one leaves a copy whenever a joint has gone this far since the last.
+const meters_between_copies = 0.17
+
 pub view Marks(index: Size, ladder: Ladder) {
   <g class="marks-{index}">
     <g class="guided">
@@ -22,6 +25,13 @@ pub view Marks(index: Size, ladder: Ladder) {
       }
       <Traces index={index} side={ladder.side} run={:guided} frame={0}/>
     </g>
+    <g class="free">
+      <Copies
+        side={ladder.side}
+        poses={free_copies(session.board.poses(index, :free, session.frame))}
+      />
+      <Traces index={index} side={ladder.side} run={:free} frame={session.frame}/>
+    </g>
   </g>
 }
 
@@ -29,6 +39,17 @@ fn guided_copies(ladder: Ladder) -> List<Pose> {
   var poses = List<Pose>()
   for lean in 0..=scene.upright by leans_between_copies {
     if ladder.has_swept(lean) { poses.push(ideal.pose_at(ladder, lean)) }
+  }
+
+  poses
+}
+
+fn free_copies(run: [Pose]) -> List<Pose> {
+  var poses = List<Pose>()
+  for pose in run {
+    if poses.is_empty() or poses[poses.size - 1].distance_to(pose) > meters_between_copies {
+      poses.push(pose)
+    }
   }
 
   poses

@@ -1,4 +1,5 @@
 // How things are named and measured on the page.
+import ../rules/film
 import ../rules/scene { Roughness, Rung, icy, rough, top_rung }
 
 pub fn letter(index: Size) -> Str { ["A", "B", "C"][index] }
@@ -6,6 +7,8 @@ pub fn letter(index: Size) -> Str { ["A", "B", "C"][index] }
 pub fn rung_name(rung: Rung) -> Text {
   if rung == 0 { "the foot" } else if rung == top_rung { "the top" } else { "rung {rung}" }
 }
+
+pub fn time(frame: Size) -> Text { "{film.seconds(frame).to_fixed(2)} s" }
 
 pub fn friction(roughness: Roughness) -> Text { (F64(roughness) / 100.0).to_fixed(2) }
 
