@@ -28,6 +28,9 @@ main {
   padding: 0.75rem 1.25rem 3rem;
 }
 
+main > header { display: flex; flex-wrap: wrap; align-items: center; gap: 0.25rem 1.5rem; min-width: 0 }
+.theater { display: grid; gap: 0.6rem; align-content: start; min-width: 0 }
+
 h1 { margin: 0; font-size: 1.7rem; font-style: italic; font-weight: 600; white-space: nowrap }
 
 @media (width < 40rem) {

@@ -1,16 +1,21 @@
 // The Slipping Ladder. rules/ has the geometry and the physics, state/ has what changes as the
 // page is used, and views/ draws it.
+import widgets/toasts
 import ./views/controls { Controls }
+import ./views/lessons { LessonPicker, Prompt }
 import ./views/stage { Stage }
 
 view Page() {
   <main>
     <header>
       <h1>"The Slipping Ladder"</h1>
+      <LessonPicker/>
     </header>
     <div class="theater">
+      <Prompt/>
       <Stage/>
       <Controls/>
     </div>
+    <toasts.ToastList/>
   </main>
 }

@@ -1,12 +1,12 @@
-import test_tabs { BrowserTab, css, open_tab, wait }
-import ./helpers { is_at, point_to, press_at, rail, trace_of }
+import test_tabs { BrowserTab, css, wait }
+import ./helpers { is_at, open_sample, point_to, press_at, rail, trace_of }
 
 with test_tabs
 
 fn clock(tab: BrowserTab) -> Text { tab.texts(css(".clock")).join("") }
 
 test "a kick brings the ladder down, clear of the wall, and each chalk follows its rung" {
-  tab = open_tab("/")
+  tab = open_sample()
   tab.click("Kick")
   wait(4s)
   [foot, knee, top] = rail(tab) else panic("a rail has three joints")
@@ -18,7 +18,7 @@ test "a kick brings the ladder down, clear of the wall, and each chalk follows i
 }
 
 test "the two runs are kept apart, and a second fall replaces the first" {
-  tab = open_tab("/")
+  tab = open_sample()
   tab.click("Guide")
   wait(6s)
   guided = trace_of(tab, "guided", 8)
@@ -36,7 +36,7 @@ test "the two runs are kept apart, and a second fall replaces the first" {
 }
 
 test "the timeline winds the ladder and its traces back" {
-  tab = open_tab("/")
+  tab = open_sample()
   expect tab.is_disabled("Time") and tab.is_disabled("Play") and tab.is_disabled("Stand up")
   tab.click("Kick")
   wait(4s)
@@ -53,7 +53,7 @@ test "the timeline winds the ladder and its traces back" {
 }
 
 test "Stand up keeps the free traces, and Wipe rubs out everything" {
-  tab = open_tab("/")
+  tab = open_sample()
   tab.click("Kick")
   wait(4s)
   tab.click("Stand up")
@@ -63,7 +63,7 @@ test "Stand up keeps the free traces, and Wipe rubs out everything" {
 }
 
 test "a kick in the middle of Guide ends it" {
-  tab = open_tab("/")
+  tab = open_sample()
   tab.click("Guide")
   wait(1.5s)
   tab.click("Kick")
@@ -73,7 +73,7 @@ test "a kick in the middle of Guide ends it" {
 }
 
 test "a fallen ladder can be picked up and dragged" {
-  tab = open_tab("/")
+  tab = open_sample()
   tab.click("Kick")
   wait(4s)
   press_at(tab, rail(tab)[2].x, 0.0)

@@ -1,10 +1,10 @@
-import test_tabs { css, open_tab, wait }
-import ./helpers { is_at, point_to, press_at, rail, trace_of }
+import test_tabs { css, wait }
+import ./helpers { is_at, open_sample, point_to, press_at, rail, trace_of }
 
 with test_tabs
 
 test "dragging the foot slides the top down the wall, and each chalk draws its ellipse" {
-  tab = open_tab("/")
+  tab = open_sample()
   tab.click("Wipe")
   expect tab.count(css(".trace")) == 0 and tab.count(css(".copy")) == 0
   press_at(tab, 1.236, 0.0)
@@ -21,14 +21,14 @@ test "dragging the foot slides the top down the wall, and each chalk draws its e
 }
 
 test "a drag that leaves the room stops with the ladder flat" {
-  tab = open_tab("/")
+  tab = open_sample()
   press_at(tab, 1.236, 0.0)
   point_to(tab, 8.55, 1.0)
   expect is_at(rail(tab)[0], 4.0, 0.0) and is_at(rail(tab)[2], 0.0, 0.0)
 }
 
 test "Guide draws the whole astroid, and puts the ladder back" {
-  tab = open_tab("/")
+  tab = open_sample()
   tab.click("Wipe")
   tab.click("Guide")
   wait(6s)

@@ -1,6 +1,21 @@
-// Reads the drawing back, in meters from the room's left corner.
-import test_tabs { BrowserTab, css, role }
+// Opens the page on a scene, and reads its drawing back, in meters from the room's left corner.
+import json
+import test_tabs { BrowserTab, css, open_blank_tab, role }
 import vectors { Vec2, vec2 }
+import ./rules/scene { Ladder, Room, Scene }
+import ./state/session { Saved }
+
+pub fn open_scene(room: Room, ladders: List<Ladder>) -> BrowserTab {
+  tab = open_blank_tab()
+  tab.store(:local, "board", json.encode(Saved { scene: Scene { room, ladders } }))
+  tab.visit("/")
+  tab
+}
+
+// A four meter ladder at 72 degrees, with three chalks and a can, which stands if it's let go.
+pub fn open_sample() -> BrowserTab {
+  open_scene(Room { floor: 20 }, [Ladder { chalks: Set.of([2, 5, 8]), cans: Set.of([7]) }])
+}
 
 pub fn point_to(tab: BrowserTab, x: F64, y: F64) {
   tab.point_at(role(:img, "The blackboard"), x * 1000.0, -y * 1000.0)

@@ -1,17 +1,31 @@
 // The board, and what the teacher is doing with it.
+import json { Json }
+import storage
+import widgets/toasts
 import ../rules/board { Board }
 import ../rules/film { Frame, frames_per_second }
-import ../rules/scene { Ladder, Lean, Room, Scene, upright }
+import ../rules/lessons { Lesson, scene_of }
+import ../rules/scene { Lean, Scene, upright }
 
 // In tenths of a degree a second.
 const tour_speed = 420.0
 
 const slow_pace = 0.25
 
-pub var board = Board(Scene {
-  room: Room { floor: 20 },
-  ladders: [Ladder { chalks: Set.of([2, 5, 8]), cans: Set.of([7]) }],
-})
+pub data Saved { lesson: Lesson = :first_kick, scene: Scene? = none }
+pub Saved is Json
+
+// This is only read as the page opens, so that another tab can't move a ladder in mid-lesson.
+live saved = storage.slot("board", Saved {})
+
+pub var lesson = @saved.value.lesson
+pub var board = Board(@saved.value.scene else scene_of(@saved.value.lesson))
+
+task save {
+  restart on @lesson, @board.scene
+
+  @saved.set(Saved { lesson: @lesson, scene: @board.scene })
+}
 
 pub live room = @board.scene.room
 pub live ladders = @board.scene.ladders
@@ -132,4 +146,23 @@ task play {
 pub fn wipe() {
   stand_up()
   @board.wipe()
+}
+
+pub fn open(next: Lesson) {
+  if @board.scene != scene_of(@lesson) {
+    offer_undo("The board was cleared for “{next.title}”.", @lesson, @board.scene)
+  }
+
+  put_up(next, scene_of(next))
+}
+
+fn put_up(next: Lesson, scene: Scene) {
+  stand_up()
+  (@lesson, @selected, @board) = (next, 0, Board(scene))
+}
+
+action offer_undo(message: Text, earlier: Lesson, scene: Scene) {
+  restart if running
+
+  if await toasts.show_with_button(message, "Undo") { put_up(earlier, scene) }
 }
