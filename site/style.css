@@ -6,6 +6,7 @@
   color-scheme: dark;
   --font-heading: "Iowan Old Style", "Palatino Linotype", Palatino, Georgia, serif;
   --slate: #1c332e;
+  --panel: #1b2524;
   --chalk: #f1f4ec;
   --chalk-faint: #b4c4bb;
   --ideal: #cfe9ff;
@@ -22,16 +23,22 @@ body { background: #121a19 }
 
 main {
   display: grid;
+  /* The board is as wide as it can be while its controls still fit in the window. */
+  grid-template-columns: minmax(0, max(38rem, (100dvh - 14.5rem) * 5 / 3)) 20.5rem;
+  justify-content: center;
+  align-items: start;
   gap: 0.75rem 1.25rem;
-  max-width: 92rem;
-  margin-inline: auto;
   padding: 0.75rem 1.25rem 3rem;
 }
 
-main > header { display: flex; flex-wrap: wrap; align-items: center; gap: 0.25rem 1.5rem; min-width: 0 }
+main > header { grid-column: 1 / -1; display: flex; flex-wrap: wrap; align-items: center; gap: 0.25rem 1.5rem; min-width: 0 }
 .theater { display: grid; gap: 0.6rem; align-content: start; min-width: 0 }
 
 h1 { margin: 0; font-size: 1.7rem; font-style: italic; font-weight: 600; white-space: nowrap }
+
+@media (width < 62rem) {
+  main { grid-template-columns: minmax(0, 1fr) }
+}
 
 @media (width < 40rem) {
   :root { --lettering: 1.7 }

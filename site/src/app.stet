@@ -1,9 +1,12 @@
 // The Slipping Ladder. rules/ has the geometry and the physics, state/ has what changes as the
 // page is used, and views/ draws it.
 import widgets/toasts
+import widgets/tooltips
 import ./views/controls { Controls }
 import ./views/lessons { LessonPicker, Prompt }
+import ./views/setup { Setup }
 import ./views/stage { Stage }
+import ./views/tray { Tray }
 
 view Page() {
   <main>
@@ -15,7 +18,10 @@ view Page() {
       <Prompt/>
       <Stage/>
       <Controls/>
+      <Tray/>
     </div>
+    <Setup/>
+    <tooltips.Tooltips/>
     <toasts.ToastList/>
   </main>
 }

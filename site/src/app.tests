@@ -6,7 +6,7 @@ with test_tabs
 test "the page opens on a long ladder, with the textbook's curves already drawn" {
   tab = open_tab("/")
   expect is_at(rail(tab)[0], 0.936, 0.0) and is_at(rail(tab)[2], 0.0, 4.402)
-  expect tab.count(css(".chalk")) == 4 and tab.count(css(".can")) == 1
+  expect tab.count(css("circle.chalk")) == 4 and tab.count(css(".can")) == 1
   expect tab.count(css(".guided .trace")) == 4 and tab.count(css(".free .trace")) == 0
   expect tab.texts(css(".slab text")) == ["icy · μ = 0.00", "smooth · μ = 0.10", "icy · μ = 0.00"]
 }

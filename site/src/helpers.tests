@@ -26,6 +26,11 @@ pub fn press_at(tab: BrowserTab, x: F64, y: F64) {
   tab.pointer_down()
 }
 
+pub fn tap_at(tab: BrowserTab, x: F64, y: F64) {
+  press_at(tab, x, y)
+  tab.pointer_up()
+}
+
 // One chalk's trace in the "guided" or the "free" run.
 pub fn trace_of(tab: BrowserTab, run: Str, rung: Int, index: Int = 0) -> List<Vec2<F64>> {
   points(tab, ".marks-{index} .{run} .trace[data-rung='{rung}']")

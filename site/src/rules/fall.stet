@@ -32,6 +32,10 @@ pub fn Fall.has_leaner(self, frame: Size) -> Bool {
   @flights.any(it => story.is_leaning(it.film.at(frame).pose))
 }
 
+pub fn Fall.has_kick(self) -> Bool {
+  @flights.any(it => it.beats.any(beat => beat.event == :kicked))
+}
+
 // Whether every ladder just stood where it was let go.
 pub fn Fall.is_standstill(self) -> Bool {
   @flights.all(it => it.beats.size == 1 and it.beats[0].event == :stood)

@@ -5,6 +5,7 @@ import ../rules/ideal
 import ../rules/pose { Point }
 import ../rules/sketch
 import ./session
+import ./workshop
 
 // In the screen's pixels.
 const tap_slack = 6.0
@@ -71,7 +72,16 @@ pub fn move(event: PointerEvent) {
   }
 }
 
-pub fn up(event: PointerEvent) { cancel(event) }
+pub fn up(event: PointerEvent) {
+  held = @press else return
+  if event.id != held.pointer { return }
+  @press = none
+  if held.is_drag { return }
+  match held.target {
+    :rung(index, rung) => workshop.toggle_fitting(index, rung, workshop.tool)
+    :surface(surface) => workshop.flip_finish(surface)
+  }
+}
 
 pub fn cancel(event: PointerEvent) {
   if @press?.pointer == event.id { @press = none }

@@ -148,6 +148,20 @@ pub fn wipe() {
   @board.wipe()
 }
 
+// Changes the scene. If that rubs out the free run, the ladders are back in hand, unless they had
+// just been let go. Those stay free, so that icing the floor under one makes it slip.
+pub fn rearrange(scene: Scene) {
+  stays_free = @is_free
+    and @board.fall is some(fall)
+    and (fall.is_standstill() or (@is_playing and not fall.has_kick()))
+  if scene.ladders.size != @ladders.size { tour.stop() }
+  @selected = min(@selected, scene.ladders.size - 1)
+  @board.set_scene(scene)
+  if @board.fall is not none { return }
+  (@is_free, @is_playing) = (false, false)
+  if stays_free { let_go() }
+}
+
 pub fn open(next: Lesson) {
   if @board.scene != scene_of(@lesson) {
     offer_undo("The board was cleared for “{next.title}”.", @lesson, @board.scene)
@@ -161,7 +175,7 @@ fn put_up(next: Lesson, scene: Scene) {
   (@lesson, @selected, @board) = (next, 0, Board(scene))
 }
 
-action offer_undo(message: Text, earlier: Lesson, scene: Scene) {
+pub action offer_undo(message: Text, earlier: Lesson, scene: Scene) {
   restart if running
 
   if await toasts.show_with_button(message, "Undo") { put_up(earlier, scene) }

@@ -23,3 +23,5 @@ svg {
 
 .over-ladder { cursor: grab }
 .dragging { cursor: grabbing }
+.over-surface { cursor: pointer }
+.pointed { fill: none; stroke: var(--chalk); stroke-width: 14; stroke-dasharray: 40 32 }

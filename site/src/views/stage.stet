@@ -13,6 +13,7 @@ pub view Stage() {
       role="img"
       aria-label="The blackboard"
       class.over-ladder={hand.hovered is some(:rung(_, _))}
+      class.over-surface={hand.hovered is some(:surface(_))}
       class.dragging={hand.is_dragging}
       on.pointerdown={hand.down(event)}
       on.pointermove={hand.move(event)}
@@ -25,6 +26,16 @@ pub view Stage() {
       for index, shot in session.shots key index {
         <ladder.Figure index={index} ladder={session.ladders[index]} pose={shot.pose}/>
       }
+      <Pointed/>
     </svg>
   </div>
+}
+
+// A ring round the rung that a tap would change.
+view Pointed() {
+  some(:rung(index, rung)) = hand.hovered else return
+  shot = session.shots.get(index) else return
+  spot = sketch.spot(session.ladders[index].side, shot.pose.at(rung))
+
+  <circle class="pointed" r="115" transform="translate({sketch.coordinates(spot)})"/>
 }

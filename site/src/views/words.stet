@@ -1,6 +1,6 @@
 // How things are named and measured on the page.
 import ../rules/film
-import ../rules/scene { Roughness, Rung, icy, rough, top_rung }
+import ../rules/scene { Lean, Roughness, Rung, icy, rough, top_rung }
 
 pub fn letter(index: Size) -> Str { ["A", "B", "C"][index] }
 
@@ -9,6 +9,10 @@ pub fn rung_name(rung: Rung) -> Text {
 }
 
 pub fn time(frame: Size) -> Text { "{film.seconds(frame).to_fixed(2)} s" }
+
+pub fn meters(length: F64) -> Text { "{length.to_fixed(2)} m" }
+
+pub fn angle(lean: Lean) -> Text { "{lean / 10}.{lean % 10}°" }
 
 pub fn friction(roughness: Roughness) -> Text { (F64(roughness) / 100.0).to_fixed(2) }
 

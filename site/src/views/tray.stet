@@ -1,0 +1,18 @@
+// The small switches under the controls.
+import ../state/workshop { Fitting }
+import ./setup { Choice }
+
+pub view Tray() {
+  <div class="tray">
+    <div class="group">
+      <span id="tool-label">"Tap a rung for"</span>
+      <div class="segmented" role="group" aria-labelledby="tool-label">
+        for fitting in Fitting.all {
+          <Choice is_on={workshop.tool == fitting} on.pick={workshop.pick_tool(fitting)}>
+            {fitting.label}
+          </Choice>
+        }
+      </div>
+    </div>
+  </div>
+}
