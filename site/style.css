@@ -15,7 +15,7 @@
   --lettering: 1;
 }
 
-body { background: #121a19 }
+html, body { background: #121a19 }
 
 .ladder-0 { --timber: #e0a65c }
 .ladder-1 { --timber: #e2735f }
@@ -32,7 +32,13 @@ main {
 }
 
 main > header { grid-column: 1 / -1; display: flex; flex-wrap: wrap; align-items: center; gap: 0.25rem 1.5rem; min-width: 0 }
-.theater { display: grid; gap: 0.6rem; align-content: start; min-width: 0 }
+
+.theater {
+  container-type: inline-size;
+  display: grid;
+  grid-template: "prompt" "board" / minmax(0, 1fr);
+  gap: 0.6rem;
+}
 
 h1 { margin: 0; font-size: 1.7rem; font-style: italic; font-weight: 600; white-space: nowrap }
 

@@ -4,6 +4,7 @@ import widgets/toasts
 import widgets/tooltips
 import ./views/controls { Controls }
 import ./views/lessons { LessonPicker, Prompt }
+import ./views/notes { Notes }
 import ./views/setup { Setup }
 import ./views/stage { Stage }
 import ./views/tray { Tray }
@@ -18,6 +19,7 @@ view Page() {
       <Prompt/>
       <Stage/>
       <Controls/>
+      <Notes/>
       <Tray/>
     </div>
     <Setup/>

@@ -5,3 +5,5 @@ path { fill: none; stroke-linecap: round; stroke-linejoin: round }
 .astroid { stroke: var(--ideal); stroke-width: 16; opacity: 0.75 }
 .free .copy { stroke: var(--real); opacity: 0.2 }
 .free .trace { stroke-width: 27 }
+.parting .pose { stroke: var(--real); stroke-width: 20; opacity: 0.85 }
+.parting .pointer { fill: var(--real); stroke: var(--slate); stroke-width: 14 }

@@ -4,6 +4,7 @@ import ../rules/ideal
 import ../rules/pose { Pose }
 import ../rules/scene { Ladder, Side }
 import ../rules/sketch { curve }
+import ../rules/story { Parting }
 import ../state/session
 import ./words
 
@@ -31,6 +32,9 @@ pub view Marks(index: Size, ladder: Ladder) {
         poses={free_copies(session.board.poses(index, :free, session.frame))}
       />
       <Traces index={index} side={ladder.side} run={:free} frame={session.frame}/>
+      if first_parting(index) is some(parting) {
+        <PartingMark side={ladder.side} parting={parting}/>
+      }
     </g>
   </g>
 }
@@ -73,4 +77,27 @@ view Traces(index: Size, side: Side, run: Run, frame: Size) {
       />
     }
   }
+}
+
+fn first_parting(index: Size) -> Parting? {
+  fall = try session.board.fall
+  for beat in fall.flights[index].beats {
+    if beat.frame <= session.frame and beat.event is :parted(parting) { return parting }
+  }
+
+  none
+}
+
+// The ladder as it was when the wall stopped pushing it.
+view PartingMark(side: Side, parting: Parting) {
+  Pose { foot, knee, top } = parting.pose
+
+  <g class="parting">
+    <path class="pose" d={curve(side, [foot, knee, top])}/>
+    <path
+      class="pointer"
+      d="M0 0l-170 -85v170Z"
+      transform="translate({sketch.coordinates(sketch.spot(side, top))}) scale({sketch.outward(side)} 1)"
+    />
+  </g>
 }

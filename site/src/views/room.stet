@@ -53,7 +53,7 @@ view Slab(surface: Surface, roughness: scene.Roughness) {
   face = line([from, to, behind(to), behind(from)]) + "Z"
   cut = line([from, to, to + inward * 110.0, from + inward * 110.0]) + "Z"
   grittiness = min(F64(roughness) / F64(rough), 1.0).sqrt()
-  label_at = from.mix(to, if surface == :floor { 0.8 } else { 0.42 }) + inward * 300.0
+  label_at = from.mix(to, if surface == :floor { 0.8 } else { 0.2 }) + inward * 300.0
 
   <g class="slab {surface.name}">
     <g opacity={1.0 - grittiness}>

@@ -1,5 +1,5 @@
 .frame {
-  position: relative;
+  grid-area: board;
   padding: 9px;
   border-radius: 12px;
   background: linear-gradient(160deg, #9a6d42, #6b4527 55%, #84592f);

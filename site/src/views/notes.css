@@ -1,0 +1,21 @@
+.notes { color: var(--chalk); font: italic 1rem/1.35 var(--font-heading) }
+p, ol { margin: 0; padding: 0 }
+.lead { font-size: 1.15em }
+.need, .when { color: var(--chalk-faint) }
+li { display: grid; grid-template-columns: 3.2em 1fr; margin-block: 0 0.25em; list-style: none }
+.parting { color: var(--real) }
+b { color: var(--timber) }
+
+/* With room enough, the notes lie over the board, on the side that has no ladder. */
+@media (width >= 40rem) {
+  .notes {
+    grid-area: board;
+    z-index: 1;
+    margin: 4.5cqw 30cqw 0;
+    font-size: 1.95cqw;
+    pointer-events: none;
+  }
+
+  .on-right { margin-inline: 46cqw 11cqw; font-size: 2.15cqw }
+  .on-left { margin-inline: 12cqw 45cqw; font-size: 2.15cqw }
+}

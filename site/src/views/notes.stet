@@ -1,0 +1,87 @@
+// The running commentary, which is written in the empty part of the board.
+import ../rules/scene { Ladder, Room }
+import ../rules/story { Beat, Event }
+import ../state/session
+import ./words
+
+// No more lines than this fit on the board.
+const most_lines = 7
+
+pub view Notes() {
+  is_crowded = session.ladders.size > 1
+
+  <div
+    class="notes"
+    class.on-left={session.ladders.all(it => it.side == :right)}
+    class.on-right={session.ladders.all(it => it.side == :left)}
+  >
+    if session.is_free {
+      <ol aria-live="polite">
+        for (index, beat) in told_so_far(is_crowded)
+            key "{index} {beat.frame} {sentence(beat.event)}" {
+          <li class.parting={beat.event is :parted(_)}>
+            <span class="when">{words.time(beat.frame)}</span>
+            <span>
+              if is_crowded { <Name index={index}/> } {sentence(beat.event)}
+            </span>
+          </li>
+        }
+      </ol>
+    } else {
+      <Forecast/>
+    }
+  </div>
+}
+
+view Name(index: Size) {
+  <b class="ladder-{index}">"{words.letter(index)}: "</b>
+}
+
+// With several ladders, only the beats that are worth comparing are told.
+fn told_so_far(is_crowded: Bool) -> List<(Size, Beat)> {
+  fall = session.board.fall else return []
+  var told = List<(Size, Beat)>()
+  for index, flight in fall.flights {
+    for beat in flight.beats {
+      is_minor = beat.event is :kicked | :slipped | :returned | :stopped | :cut_off
+      if beat.frame <= session.frame and not (is_crowded and is_minor) { told.push((index, beat)) }
+    }
+  }
+
+  told.sort_by(it => it.1.frame)
+  told[max(0, told.size - most_lines)..]
+}
+
+table sentence(event: Event) -> Text {
+  :kicked          => "A kick!"
+  :slipped         => "The foot slips."
+  :parted(parting) => "It leaves the wall {words.meters(parting.height)} up, at {words.percent(parting.share)} of its starting height."
+  :returned        => "It falls back on the wall."
+  :landed(speed)   => "It hits the floor at {speed.to_fixed(1)} m/s."
+  :stood           => "It stands. Friction is enough to hold it."
+  :stopped         => "It comes to rest."
+  :cut_off         => "It's still moving when the recording ends."
+}
+
+view Forecast() {
+  index = session.selected
+  ladder = session.ladder
+
+  <p class="lead">
+    if session.ladders.size > 1 { <Name index={index}/> }
+    "Held at {words.angle(ladder.lean)}. "
+    match story.forecast(session.shots[index].motion) {
+      :stands => "Let go, it would stand."
+      :slips => "Let go, its foot would slip."
+      :buckles => "Let go, it would fall."
+    }
+  </p>
+  <p class="need">{need(ladder, session.room)}</p>
+}
+
+fn need(ladder: Ladder, room: Room) -> Text {
+  least =
+    story.least_floor(ladder, room) else return "Even the roughest floor here wouldn't hold it."
+  if least == scene.icy { return "It needs no friction from the floor." }
+  "It needs a floor with μ ≥ {words.friction(least)}, and this one has {words.friction(room.floor)}."
+}
