@@ -10,6 +10,8 @@
   --chalk: #f1f4ec;
   --chalk-faint: #b4c4bb;
   --ideal: #cfe9ff;
+  --push: #8fe3ff;
+  --friction: #ff9d8a;
   --real: #ffc98a;
   /* The board's lettering grows on a small screen, where the board itself shrinks. */
   --lettering: 1;

@@ -33,7 +33,7 @@ pub fn tap_at(tab: BrowserTab, x: F64, y: F64) {
 
 // One chalk's trace in the "guided" or the "free" run.
 pub fn trace_of(tab: BrowserTab, run: Str, rung: Int, index: Int = 0) -> List<Vec2<F64>> {
-  points(tab, ".marks-{index} .{run} .trace[data-rung='{rung}']")
+  points(tab, "#marks-{index} .{run} .trace[data-rung='{rung}']")
 }
 
 // The points of the one path that the selector matches.

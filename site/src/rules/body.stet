@@ -60,6 +60,8 @@ pub fn Body.new(ladder: Ladder) -> Body {
   Body { mass, length, is_hinged: ladder.is_hinged, center, inertia }
 }
 
+pub fn Body.weight(self) -> F64 { @mass * gravity }
+
 // Where the body is while its ladder is held.
 pub fn Body.held_place(self, ladder: Ladder) -> Coordinates {
   lower = ideal.radians(ladder.lean) + ideal.half_bend(ladder)
@@ -133,7 +135,7 @@ pub fn Body.acceleration(self, place: Coordinates, load: Coordinates) -> Coordin
 pub fn Body.own_load(self, place: Coordinates, velocity: Coordinates) -> Coordinates {
   tug = @inertia.shared * (place.lower - place.upper).sin()
   Coordinates {
-    y: -@mass * gravity,
+    y: -@weight(),
     lower: -tug * velocity.upper * velocity.upper,
     upper: tug * velocity.lower * velocity.lower,
   }
@@ -145,5 +147,5 @@ pub fn Body.energy(self, place: Coordinates, velocity: Coordinates) -> F64 {
   shared = @inertia.shared * (place.lower - place.upper).cos()
   turning =
     @inertia.lower * lower * lower + 2.0 * shared * lower * upper + @inertia.upper * upper * upper
-  (@mass * (x * x + y * y) + turning) / 2.0 + @mass * gravity * place.y
+  (@mass * (x * x + y * y) + turning) / 2.0 + @weight() * place.y
 }

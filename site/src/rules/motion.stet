@@ -1,6 +1,6 @@
 // A free ladder, moved on by one small step of time.
 import vectors { vec2 }
-import ./body { Body, Coordinates, Lever, gravity }
+import ./body { Body, Coordinates, Lever }
 import ./contact { Reaction }
 import ./pose { Joint, Point, Pose }
 import ./scene { Ladder, Room, Roughness, Side, room_width }
@@ -76,6 +76,7 @@ pub fn Motion.is_steady(self) -> Bool {
   trial.is_still()
 }
 
+pub fn Motion.center(self) -> Point { vec2(@place.x, @place.y) }
 pub fn Motion.pose(self) -> Pose { @body.pose(@place) }
 pub fn Motion.is_still(self) -> Bool { @velocity.dot(@velocity).sqrt() < slowest_slide }
 
@@ -118,7 +119,7 @@ fn Motion.boot_load(self) -> Coordinates {
   gauge = @body.lever(:foot, @place, @velocity).along(Face.floor.along)
   speed_per_newton = gauge.dot(@body.acceleration(@place, gauge)) * step_seconds
   to_keep_up = (boot_speed - gauge.dot(@velocity)) / speed_per_newton
-  gauge * to_keep_up.clamp(0.0, @body.mass * gravity)
+  gauge * to_keep_up.clamp(0.0, @body.weight())
 }
 
 // With strong friction, a bounce at a fixed share of the speed can add energy, which is known as

@@ -1,4 +1,5 @@
 // These compare the simulation with answers that are worked out on paper.
+import ./body { gravity }
 import ./scene { Lean, Rung }
 
 fn Motion.run(edit self, seconds: F64) {

@@ -31,6 +31,21 @@ pub fn outward(side: Side) -> F64 {
   if side == :left { 1.0 } else { -1.0 }
 }
 
+// How the room is placed on the board.
+pub data Camera { shift: Point = vec2(0.0, 0.0), scale: F64 = 1.0 }
+
+// Stands back until this side's corner is in the middle, with room for a star round it.
+pub fn Camera.on_corner(side: Side) -> Camera {
+  scale = 0.56
+  middle = vec2(left + width / 2.0, top + height / 2.0)
+  Camera { shift: middle - spot(side, vec2(0.0, 0.0)) * scale, scale }
+}
+
+// The spot of the room that's seen this far across and down the board.
+pub fn Camera.spot_under(self, offset: Point) -> Point {
+  (vec2(left, top) + offset - @shift) / @scale
+}
+
 pub fn coordinates(at: Point) -> Text {
   "{at.x.round().to_int_clamped()} {at.y.round().to_int_clamped()}"
 }

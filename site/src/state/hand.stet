@@ -27,7 +27,7 @@ pub live is_dragging = @press?.is_drag else false
 fn units_per_pixel(event: PointerEvent) -> F64 { sketch.width / event.width }
 
 fn spot_of(event: PointerEvent) -> Point {
-  vec2(sketch.left, sketch.top) + vec2(event.x, event.y) * units_per_pixel(event)
+  session.camera.spot_under(vec2(event.x, event.y) * units_per_pixel(event))
 }
 
 fn target_of(event: PointerEvent) -> Target? {
@@ -37,7 +37,7 @@ fn target_of(event: PointerEvent) -> Target? {
     spot_of(event),
     ladders,
     session.selected,
-    max(260.0, reach * units_per_pixel(event)),
+    max(260.0, reach * units_per_pixel(event) / session.camera.scale),
   )
 }
 

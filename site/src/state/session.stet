@@ -6,6 +6,8 @@ import ../rules/board { Board }
 import ../rules/film { Frame, frames_per_second }
 import ../rules/lessons { Lesson, scene_of }
 import ../rules/scene { Lean, Scene, upright }
+import ../rules/sketch { Camera }
+import ./display
 
 // In tenths of a degree a second.
 const tour_speed = 420.0
@@ -52,6 +54,8 @@ pub live shots: List<Frame> = if @is_free and @board.fall is some(fall) {
 // The ladder that the panels are about.
 pub var selected: Size = 0
 pub live ladder = @ladders[@selected]
+
+pub live camera = if display.shows(:star) { Camera.on_corner(@ladder.side) } else { Camera {} }
 
 pub fn select(index: Size) {
   if index < @ladders.size { @selected = index }
@@ -160,6 +164,13 @@ pub fn rearrange(scene: Scene) {
   if @board.fall is not none { return }
   (@is_free, @is_playing) = (false, false)
   if stays_free { let_go() }
+}
+
+task suit_lesson {
+  restart on @lesson
+
+  display.set(:star, @lesson == :the_star)
+  display.set(:forces, @lesson is :two_thirds | :on_the_edge | :the_arch)
 }
 
 pub fn open(next: Lesson) {

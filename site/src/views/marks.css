@@ -7,3 +7,5 @@ path { fill: none; stroke-linecap: round; stroke-linejoin: round }
 .free .trace { stroke-width: 27 }
 .parting .pose { stroke: var(--real); stroke-width: 20; opacity: 0.85 }
 .parting .pointer { fill: var(--real); stroke: var(--slate); stroke-width: 14 }
+.equation { fill: var(--ideal); font-size: 170px; text-anchor: middle; opacity: 0.85 }
+.power { font-size: 105px }

@@ -1,10 +1,12 @@
 // The chalk that one ladder has left on the board.
+import vectors { vec2 }
 import ../rules/board { Run }
 import ../rules/ideal
 import ../rules/pose { Pose }
 import ../rules/scene { Ladder, Side }
 import ../rules/sketch { curve }
 import ../rules/story { Parting }
+import ../state/display
 import ../state/session
 import ./words
 
@@ -15,27 +17,63 @@ const leans_between_copies = 25
 const meters_between_copies = 0.17
 
 pub view Marks(index: Size, ladder: Ladder) {
-  <g class="marks-{index}">
-    <g class="guided">
+  <g id="marks-{index}">
+    if display.shows(:guided) { <GuidedMarks index={index} ladder={ladder}/> }
+    if display.shows(:free) { <FreeMarks index={index} side={ladder.side}/> }
+  </g>
+}
+
+// The same marks, mirrored in the wall and in the floor.
+pub view Reflections(index: Size, side: Side) {
+  corner = sketch.spot(side, vec2(0.0, 0.0)).x
+
+  for (across, down) in [(-1, 1), (1, -1), (-1, -1)] key (across, down) {
+    <use
+      href="#marks-{index}"
+      transform="translate({corner}) scale({across} {down}) translate({-corner})"
+    />
+  }
+}
+
+view GuidedMarks(index: Size, ladder: Ladder) {
+  <g class="guided">
+    if display.shows(:copies) {
       <Copies side={ladder.side} poses={guided_copies(ladder)}/>
-      if not ladder.is_hinged and ladder.sweep is some(sweep) {
-        <path
-          class="astroid"
-          d={curve(ladder.side, ideal.samples(sweep).map(lean => ideal.astroid_at(ladder, lean)))}
-        />
-      }
-      <Traces index={index} side={ladder.side} run={:guided} frame={0}/>
-    </g>
-    <g class="free">
-      <Copies
-        side={ladder.side}
-        poses={free_copies(session.board.poses(index, :free, session.frame))}
-      />
-      <Traces index={index} side={ladder.side} run={:free} frame={session.frame}/>
-      if first_parting(index) is some(parting) {
-        <PartingMark side={ladder.side} parting={parting}/>
-      }
-    </g>
+    }
+    if not ladder.is_hinged and ladder.sweep is some(sweep) {
+      edge = ideal.samples(sweep).map(lean => ideal.astroid_at(ladder, lean))
+      <path class="astroid" d={curve(ladder.side, edge)}/>
+    }
+    <Traces index={index} side={ladder.side} run={:guided} frame={0}/>
+  </g>
+}
+
+// The astroid's equation is written along it, once enough of it has been drawn.
+pub view Equation(ladder: Ladder) {
+  if ladder.is_hinged or not (ladder.has_swept(300) and ladder.has_swept(450)) { return }
+
+  at = sketch.spot(ladder.side, ideal.astroid_at(ladder, 380) + vec2(0.13, 0.17))
+
+  <text
+    class="equation"
+    transform="translate({sketch.coordinates(at)}) rotate({38.0 * sketch.outward(ladder.side)})"
+  >
+    for term in ["x", " + y", " = L"] {
+      <tspan dy={if term == "x" { 0 } else { 60 }}>
+        {term}
+      </tspan>
+      <tspan class="power" dy="-60">"2/3"</tspan>
+    }
+  </text>
+}
+
+view FreeMarks(index: Size, side: Side) {
+  <g class="free">
+    if display.shows(:copies) {
+      <Copies side={side} poses={free_copies(session.board.poses(index, :free, session.frame))}/>
+    }
+    if first_parting(index) is some(parting) { <PartingMark side={side} parting={parting}/> }
+    <Traces index={index} side={side} run={:free} frame={session.frame}/>
   </g>
 }
 

@@ -18,4 +18,6 @@ b { color: var(--timber) }
 
   .on-right { margin-inline: 46cqw 11cqw; font-size: 2.15cqw }
   .on-left { margin-inline: 12cqw 45cqw; font-size: 2.15cqw }
+  .starry { margin: 3cqw 4cqw 0 66cqw; font-size: 1.8cqw }
+  .starry.on-left { margin-inline: 4cqw 66cqw }
 }

@@ -1,6 +1,7 @@
 // The running commentary, which is written in the empty part of the board.
 import ../rules/scene { Ladder, Room }
 import ../rules/story { Beat, Event }
+import ../state/display
 import ../state/session
 import ./words
 
@@ -12,6 +13,7 @@ pub view Notes() {
 
   <div
     class="notes"
+    class.starry={display.shows(:star)}
     class.on-left={session.ladders.all(it => it.side == :right)}
     class.on-right={session.ladders.all(it => it.side == :left)}
   >

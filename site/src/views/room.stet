@@ -21,7 +21,7 @@ table edge_of(surface: Surface) -> Edge {
   :right_wall => :right
 }
 
-pub view Surfaces(room: Room) {
+pub view Surfaces(room: Room, has_labels: Bool) {
   <defs>
     <pattern
       id="grit"
@@ -43,11 +43,11 @@ pub view Surfaces(room: Room) {
     </pattern>
   </defs>
   for surface in Surface.all {
-    <Slab surface={surface} roughness={room.roughness(surface)}/>
+    <Slab surface={surface} roughness={room.roughness(surface)} has_label={has_labels}/>
   }
 }
 
-view Slab(surface: Surface, roughness: scene.Roughness) {
+view Slab(surface: Surface, roughness: scene.Roughness, has_label: Bool) {
   edge = edge_of(surface)
   (from, to, inward) = (edge.from, edge.to, edge.inward)
   face = line([from, to, behind(to), behind(from)]) + "Z"
@@ -67,8 +67,10 @@ view Slab(surface: Surface, roughness: scene.Roughness) {
       <path class="stone cut" d={cut}/>
     </g>
     <path class="edge" d={line([from, to])}/>
-    <text transform="translate({sketch.coordinates(label_at)}) rotate({edge.label_turn})">
-      "{words.finish(roughness)} · μ = {words.friction(roughness)}"
-    </text>
+    if has_label {
+      <text transform="translate({sketch.coordinates(label_at)}) rotate({edge.label_turn})">
+        "{words.finish(roughness)} · μ = {words.friction(roughness)}"
+      </text>
+    }
   </g>
 }

@@ -6,7 +6,7 @@
   box-shadow: 0 10px 30px #0007, inset 0 1px 0 #fff3;
 }
 
-svg {
+.blackboard {
   display: block;
   width: 100%;
   border-radius: 5px;
@@ -25,3 +25,7 @@ svg {
 .dragging { cursor: grabbing }
 .over-surface { cursor: pointer }
 .pointed { fill: none; stroke: var(--chalk); stroke-width: 14; stroke-dasharray: 40 32 }
+
+@media (prefers-reduced-motion: no-preference) {
+  .camera { transition: transform 600ms ease-in-out }
+}

@@ -1,14 +1,17 @@
 // The blackboard.
 import ../rules/sketch
+import ../state/display
 import ../state/hand
 import ../state/session
+import ./forces { Forces }
 import ./ladder
-import ./marks { Marks }
+import ./marks { Equation, Marks, Reflections }
 import ./room
 
 pub view Stage() {
   <div class="frame">
     <svg
+      class="blackboard"
       viewBox="{sketch.left} {sketch.top} {sketch.width} {sketch.height}"
       role="img"
       aria-label="The blackboard"
@@ -21,14 +24,32 @@ pub view Stage() {
       on.pointercancel={hand.cancel(event)}
       on.pointerleave={hand.leave()}
     >
-      <room.Surfaces room={session.room}/>
-      for index, it in session.ladders key index { <Marks index={index} ladder={it}/> }
-      for index, shot in session.shots key index {
-        <ladder.Figure index={index} ladder={session.ladders[index]} pose={shot.pose}/>
-      }
-      <Pointed/>
+      <g
+        class="camera"
+        style.transform="translate({session.camera.shift.x}px, {session.camera.shift.y}px) scale({session.camera.scale})"
+      >
+        <Scenery/>
+      </g>
     </svg>
   </div>
+}
+
+view Scenery() {
+  <room.Surfaces room={session.room} has_labels={not display.shows(:star)}/>
+  for index, it in session.ladders key index {
+    <Marks index={index} ladder={it}/>
+    if display.shows(:star) and it.side == session.ladder.side {
+      <Reflections index={index} side={it.side}/>
+    }
+  }
+  if display.shows(:guided) { <Equation ladder={session.ladder}/> }
+  for index, shot in session.shots key index {
+    <ladder.Figure index={index} ladder={session.ladders[index]} pose={shot.pose}/>
+  }
+  if display.shows(:forces) {
+    <Forces side={session.ladder.side} motion={session.shots[session.selected].motion}/>
+  }
+  <Pointed/>
 }
 
 // A ring round the rung that a tap would change.

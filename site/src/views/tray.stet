@@ -1,4 +1,5 @@
 // The small switches under the controls.
+import ../state/display { Layer }
 import ../state/workshop { Fitting }
 import ./setup { Choice }
 
@@ -13,6 +14,19 @@ pub view Tray() {
           </Choice>
         }
       </div>
+    </div>
+    <div class="group" role="group" aria-label="Layers">
+      for layer in Layer.all {
+        <label>
+          <input
+            type="checkbox"
+            checked={display.shows(layer)}
+            on.change={display.set(layer, checked)}
+          />
+          if layer is :guided | :free { <span class="key {layer.name}"></span> }
+          {layer.label}
+        </label>
+      }
     </div>
   </div>
 }
