@@ -19,6 +19,8 @@
 
 html, body { background: #121a19 }
 
+section { padding: 0.75rem 0.9rem; border-radius: 12px; background: var(--panel) }
+
 .ladder-0 { --timber: #e0a65c }
 .ladder-1 { --timber: #e2735f }
 .ladder-2 { --timber: #a9bccd }

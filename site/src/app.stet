@@ -4,6 +4,7 @@ import widgets/toasts
 import widgets/tooltips
 import ./views/controls { Controls }
 import ./views/lessons { LessonPicker, Prompt }
+import ./views/notebook { Notebook }
 import ./views/notes { Notes }
 import ./views/setup { Setup }
 import ./views/stage { Stage }
@@ -23,6 +24,7 @@ view Page() {
       <Tray/>
     </div>
     <Setup/>
+    <Notebook/>
     <tooltips.Tooltips/>
     <toasts.ToastList/>
   </main>

@@ -52,7 +52,7 @@ view GuidedMarks(index: Size, ladder: Ladder) {
 pub view Equation(ladder: Ladder) {
   if ladder.is_hinged or not (ladder.has_swept(300) and ladder.has_swept(450)) { return }
 
-  at = sketch.spot(ladder.side, ideal.astroid_at(ladder, 380) + vec2(0.13, 0.17))
+  at = sketch.spot(ladder.side, ideal.astroid_at(ladder, 380) + vec2(0.27, 0.33))
 
   <text
     class="equation"

@@ -1,5 +1,4 @@
 aside { display: grid; grid-template-columns: repeat(auto-fit, minmax(18rem, 1fr)); gap: 0.75rem; font-size: 0.9rem }
-section { padding: 0.75rem 0.9rem; border-radius: 12px; background: var(--panel) }
 .fields { display: grid; gap: 0.65rem; align-content: start }
 .heading { display: flex; align-items: center; margin: -0.3rem -0.3rem 0.7rem 0 }
 .heading > :global([role="tablist"]) { flex: 1; min-width: 0; margin: 0 }

@@ -1,0 +1,45 @@
+import test_tabs { css, wait }
+import ./helpers { open_scene, points }
+import ./rules/scene { Ladder, Room }
+
+with test_tabs
+
+test "the foot's card compares the sideways force with what friction can give" {
+  // The ladder weighs 117.7 newtons, and its wall pushes with 34.0.
+  tab = open_scene(Room { floor: 50 }, [Ladder { lean: 600 }])
+  expect tab.texts(css(".foot dd")) == ["118 N", "59 N", "34 N"]
+  expect tab.is_visible("It holds, on 58% of its grip.")
+  tab.type("Floor friction", "20")
+  expect tab.is_visible("That isn't enough to stop it, so it slips.")
+  expect tab.texts(css(".foot dd"))[1] == tab.texts(css(".foot dd"))[2]
+}
+
+test "on ice, the wall's push rises to the textbook's peak, and then drops to nothing" {
+  tab = open_scene(Room {}, [Ladder { lean: 800 }])
+  expect tab.count(css(".wall svg")) == 0
+  tab.click("Let go")
+  wait(3s)
+
+  // The push is 3/4 m g cos a (3 sin a - 2 sin 80), which is greatest at 63 degrees.
+  expect tab.texts(css(".wall text"))[0] == "28 N"
+  plotted = points(tab, ".pushes")
+  expect (plotted[0].y / 0.9).is_near(15.10 / 28.19, 0.01)
+  expect plotted.all(it => it.y >= 0.0) and plotted[plotted.size - 30..].all(it => it.y == 0.0)
+}
+
+test "the table names each chalk's curve, and says how far the fall has taken it from that" {
+  tab = open_scene(Room {}, [Ladder { chalks: Set.of([8, 0, 5]) }, Ladder { side: :right }])
+  expect tab.texts(css("tbody td")) == [
+    "0", "Straight line", "0.00 m",
+    "5", "Circle, r = 2.00 m", "0.00 m",
+    "8", "Ellipse, 3.20 × 0.80 m", "0.00 m",
+  ]
+
+  // It ends against the far wall, four meters along from where a guided ladder lies.
+  tab.click("Let go")
+  wait(6s)
+  expect tab.texts(css("tbody td:last-child")) == ["4.00 m", "4.00 m", "4.00 m"]
+  tab.click("Ladder B")
+  expect tab.is_visible("The chalk of ladder B")
+    and tab.has_text(css(".chalks"), "There's no chalk on it.")
+}
