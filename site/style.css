@@ -37,6 +37,8 @@ main {
 
 main > header { grid-column: 1 / -1; display: flex; flex-wrap: wrap; align-items: center; gap: 0.25rem 1.5rem; min-width: 0 }
 
+.corner { display: flex; gap: 0.25rem; margin-inline-start: auto }
+
 .theater {
   container-type: inline-size;
   display: grid;

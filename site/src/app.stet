@@ -1,7 +1,9 @@
 // The Slipping Ladder. rules/ has the geometry and the physics, state/ has what changes as the
 // page is used, and views/ draws it.
+import icons { Icon }
 import widgets/toasts
 import widgets/tooltips
+import ./state/sound
 import ./views/controls { Controls }
 import ./views/lessons { LessonPicker, Prompt }
 import ./views/notebook { Notebook }
@@ -15,6 +17,17 @@ view Page() {
     <header>
       <h1>"The Slipping Ladder"</h1>
       <LessonPicker/>
+      <div class="corner">
+        <button
+          class="icon ghost"
+          aria-label="Sound"
+          data-tip="Sound"
+          aria-pressed={sound.is_on}
+          on.click={sound.toggle()}
+        >
+          <Icon name={if sound.is_on { icons.volume_2 } else { icons.volume_x }}/>
+        </button>
+      </div>
     </header>
     <div class="theater">
       <Prompt/>

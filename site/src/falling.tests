@@ -1,4 +1,4 @@
-import test_tabs { BrowserTab, css, wait }
+import test_tabs { BrowserTab, becomes_true, css, wait }
 import ./helpers { is_at, open_sample, point_to, press_at, rail, trace_of }
 
 with test_tabs
@@ -80,4 +80,15 @@ test "a fallen ladder can be picked up and dragged" {
   point_to(tab, 0.5, 2.0)
   tab.pointer_up()
   expect is_at(rail(tab)[0], 3.464, 0.0) and is_at(rail(tab)[2], 0.0, 2.0)
+}
+
+test "the boot shows only during the kick, and dust only after a knock" {
+  tab = open_sample()
+  tab.click("Kick")
+  wait(100ms)
+  expect tab.count(css(".boot")) == 1 and tab.count(css(".dust")) == 0
+  expect becomes_true(2s, () => tab.count(css(".dust")) > 0)
+  expect tab.count(css(".boot")) == 0 and rail(tab)[2].y < 0.5
+  wait(3s)
+  expect tab.count(css(".dust")) == 0
 }

@@ -86,3 +86,13 @@ pub fn Film.last_frame(self) -> Size { @frames.size - 1 }
 
 // A ladder that has stopped stays as it is, while others are still falling.
 pub fn Film.at(self, frame: Size) -> read Frame { @frames[min(frame, @last_frame())] }
+
+// The knocks after one frame and up to another, each with its frame.
+pub fn Film.knocks(self, after: Int, up_to: Size) -> List<(Size, Touch)> {
+  var found = List<(Size, Touch)>()
+  for frame in max(after + 1, 0)..=min(up_to, @last_frame()) {
+    for knock in @frames[frame].knocks { found.push((frame, knock)) }
+  }
+
+  found
+}

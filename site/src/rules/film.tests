@@ -24,3 +24,10 @@ test "a second kick keeps what came before it" {
   expect twice.frames.count(it => it.is_kicked) == 2
   expect twice.at(9999).pose.foot.x > once.at(9999).pose.foot.x + 0.1
 }
+
+test "however a film is cut into stretches, each knock is in just one" {
+  film = Film(Ladder {}, Room {}, false)
+  all = film.knocks(-1, 9999)
+  cut = all[0].0 - each(0, 1)
+  expect film.knocks(-1, cut) + film.knocks(cut, 9999) == all
+}

@@ -8,6 +8,7 @@ import ../rules/lessons { Lesson, scene_of }
 import ../rules/scene { Lean, Scene, upright }
 import ../rules/sketch { Camera }
 import ./display
+import ./sound
 
 // In tenths of a degree a second.
 const tour_speed = 420.0
@@ -114,6 +115,7 @@ pub fn kick() {
 
 fn drop(is_kicked: Bool = false) {
   tour.stop()
+  sound.prepare()
   @board.let_go(is_kicked)
   (@playhead, @is_free, @is_playing) = (0.0, true, true)
 }
@@ -140,11 +142,21 @@ task play {
   while @frame < @last_frame {
     now = await Window.next_frame()
     pace = F64(frames_per_second) * (if @is_slow { slow_pace } else { 1.0 })
+    heard = @frame
     @playhead = min(@playhead + elapsed(last_time, now) * pace, F64(@last_frame))
+    clatter(heard, @frame)
     last_time = now
   }
 
   @is_playing = false
+}
+
+fn clatter(after: Size, up_to: Size) {
+  fall = @board.fall else return
+  for index, flight in fall.flights {
+    hardest = flight.film.knocks(after, up_to).map(it => it.1.knock).max() else continue
+    sound.knock(hardest, not @ladders[index].cans.is_empty())
+  }
 }
 
 pub fn wipe() {

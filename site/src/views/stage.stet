@@ -3,6 +3,7 @@ import ../rules/sketch
 import ../state/display
 import ../state/hand
 import ../state/session
+import ./effects { Effects }
 import ./forces { Forces }
 import ./ladder
 import ./marks { Equation, Marks, Reflections }
@@ -45,6 +46,9 @@ view Scenery() {
   if display.shows(:guided) { <Equation ladder={session.ladder}/> }
   for index, shot in session.shots key index {
     <ladder.Figure index={index} ladder={session.ladders[index]} pose={shot.pose}/>
+    if session.is_free {
+      <Effects index={index} side={session.ladders[index].side}/>
+    }
   }
   if display.shows(:forces) {
     <Forces side={session.ladder.side} motion={session.shots[session.selected].motion}/>
