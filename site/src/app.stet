@@ -1,10 +1,12 @@
 // The Slipping Ladder. rules/ has the geometry and the physics, state/ has what changes as the
 // page is used, and views/ draws it.
 import icons { Icon }
+import widgets/shortcuts
 import widgets/toasts
 import widgets/tooltips
 import ./state/sound
 import ./views/controls { Controls }
+import ./views/help
 import ./views/lessons { LessonPicker, Prompt }
 import ./views/notebook { Notebook }
 import ./views/notes { Notes }
@@ -13,7 +15,11 @@ import ./views/stage { Stage }
 import ./views/tray { Tray }
 
 view Page() {
-  <main>
+  var listener = shortcuts.Listener()
+
+  <main
+    on.keydown={if @listener.press(event, help.commands) is some(shortcut) { help.run(shortcut) }}
+  >
     <header>
       <h1>"The Slipping Ladder"</h1>
       <LessonPicker/>
@@ -27,6 +33,9 @@ view Page() {
         >
           <Icon name={if sound.is_on { icons.volume_2 } else { icons.volume_x }}/>
         </button>
+        <button class="icon ghost" aria-label="Help" data-tip="Help" on.click={help.run(:help)}>
+          <Icon name={icons.circle_question_mark}/>
+        </button>
       </div>
     </header>
     <div class="theater">
@@ -38,6 +47,7 @@ view Page() {
     </div>
     <Setup/>
     <Notebook/>
+    <help.Help/>
     <tooltips.Tooltips/>
     <toasts.ToastList/>
   </main>

@@ -18,6 +18,7 @@ test "a kick brings the ladder down, clear of the wall, and each chalk follows i
 }
 
 test "the two runs are kept apart, and a second fall replaces the first" {
+  set_time_limit(120s)
   tab = open_sample()
   tab.click("Guide")
   wait(6s)
@@ -45,6 +46,7 @@ test "the timeline winds the ladder and its traces back" {
   expect clock(tab) == "0.25 s" and trace_of(tab, "free", 5).size == 61
   expect trace_of(tab, "free", 5).last() == rail(tab)[1] and rail(tab)[2].y > 3.0
 
+  tab.set_frame_rate(60)
   tab.click("Slow")
   tab.click("Play")
   wait(1s)

@@ -9,6 +9,9 @@ pub fn open_scene(room: Room, ladders: List<Ladder>) -> BrowserTab {
   tab = open_blank_tab()
   tab.store(:local, "board", json.encode(Saved { scene: Scene { room, ladders } }))
   tab.visit("/")
+
+  // A fall is the same at any frame rate, and fewer frames make a quicker test.
+  tab.set_frame_rate(20)
   tab
 }
 

@@ -1,0 +1,58 @@
+// The keyboard's shortcuts, and the sheet that explains the page.
+import widgets/dialog
+import widgets/shortcuts
+import ../state/session
+
+pub table Shortcut | keys: shortcuts.Keys | label: Str {
+  kick             | "k"                  | "Kick"
+  let_go           | "l"                  | "Let go"
+  guide            | "g"                  | "Guide through the ideal motion"
+  stand_up         | "s"                  | "Stand up"
+  play             | "p"                  | "Play or pause"
+  back             | ","                  | "Step back"
+  forward          | "."                  | "Step forward"
+  help             | "?"                  | "Show this help"
+}
+
+pub const commands: List<shortcuts.Command<Shortcut>> =
+  Shortcut.all.map(it => shortcuts.Command { id: it, label: it.label, keys: it.keys })
+
+// A step is a fortieth of a second.
+const frames_per_step = 6
+
+pub var is_open = false
+
+pub fn run(shortcut: Shortcut) {
+  match shortcut {
+    :kick => session.kick()
+    :let_go => session.let_go()
+    :guide => session.tour()
+    :stand_up => session.stand_up()
+    :play => session.play_or_pause()
+    :back => session.wind_to(max(session.frame - frames_per_step, 0))
+    :forward => session.wind_to(session.frame + frames_per_step)
+    :help => @is_open = true
+  }
+}
+
+pub view Help() {
+  if not @is_open { return }
+
+  <dialog.Dialog aria-label="Help" on.close={@is_open = false}>
+    <h2>"How it works"</h2>
+    <p>
+      <b>"Drag a ladder"</b>
+      " to guide it, with its ends kept on the wall and the floor. Its chalks draw dashed ellipses, and its faint copies crowd against a curve called the astroid."
+    </p>
+    <p>
+      <b>"Kick it or let it go,"</b>
+      " and it obeys gravity and friction instead. Now the chalks draw solid lines. A kick shoves the foot for a quarter of a second, with up to the ladder's own weight."
+    </p>
+    <p>
+      <b>"Tap a rung"</b>
+      " to fix chalk or hang paint there, and tap a wall or the floor to make it icy or rough. A hinge keeps its bend in your hand, and swings loose when you let go."
+    </p>
+    <shortcuts.Sheet commands={commands}/>
+    <footer><button on.click={@is_open = false}>"Close"</button></footer>
+  </dialog.Dialog>
+}
