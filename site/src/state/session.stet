@@ -1,12 +1,9 @@
 // The board, and what the teacher is doing with it.
-import json { Json }
-import storage
-import widgets/toasts
 import ../rules/board { Board }
 import ../rules/film { Frame, frames_per_second }
-import ../rules/lessons { Lesson, scene_of }
 import ../rules/scene { Lean, Scene, upright }
 import ../rules/sketch { Camera }
+import ./course
 import ./display
 import ./sound
 
@@ -15,27 +12,16 @@ const tour_speed = 420.0
 
 const slow_pace = 0.25
 
-pub data Saved { lesson: Lesson = :first_kick, scene: Scene? = none }
-pub Saved is Json
-
-// This is only read as the page opens, so that another tab can't move a ladder in mid-lesson.
-live saved = storage.slot("board", Saved {})
-
-pub var lesson = @saved.value.lesson
-pub var board = Board(@saved.value.scene else scene_of(@saved.value.lesson))
-
-task save {
-  restart on @lesson, @board.scene
-
-  @saved.set(Saved { lesson: @lesson, scene: @board.scene })
-}
-
+pub var board = Board(course.opening_scene())
 pub live room = @board.scene.room
 pub live ladders = @board.scene.ladders
 
 // The ladders are either held at their leans, or shown at some moment of the free run.
-pub var is_free = false
-pub var is_playing = false
+type Stance = held | paused | playing
+
+var stance = Stance.held
+pub live is_free = @stance != :held
+pub live is_playing = @stance == :playing
 pub var is_slow = false
 
 // In frames of the free run. It stays put while the ladders are held, and so do their free traces.
@@ -72,7 +58,7 @@ pub fn guide(index: Size, lean: Lean) {
 pub action tour() {
   skip if running
 
-  (@is_free, @is_playing) = (false, false)
+  @stance = :held
   homes = @ladders.map(it => it.lean)
   await glide_to(homes.map(_ => Lean(upright)))
   await glide_to(homes.map(_ => Lean(0)))
@@ -97,7 +83,7 @@ fn elapsed(last_time: F64, now: F64) -> F64 { min(now - last_time, 100.0) / 1000
 
 pub fn stand_up() {
   tour.stop()
-  (@is_free, @is_playing) = (false, false)
+  @stance = :held
 }
 
 pub fn let_go() { drop(is_kicked: false) }
@@ -108,29 +94,28 @@ pub fn kick() {
     return drop(is_kicked: true)
   }
 
-  frame_now = @frame
-  @board.kick_again(frame_now)
-  @is_playing = true
+  @board.kick_again(@frame)
+  @stance = :playing
 }
 
 fn drop(is_kicked: Bool = false) {
   tour.stop()
   sound.prepare()
   @board.let_go(is_kicked)
-  (@playhead, @is_free, @is_playing) = (0.0, true, true)
+  (@playhead, @stance) = (0.0, :playing)
 }
 
 pub fn wind_to(to: Size) {
   if @board.fall is none { return }
   tour.stop()
-  (@playhead, @is_free, @is_playing) = (F64(min(to, @last_frame)), true, false)
+  (@playhead, @stance) = (F64(min(to, @last_frame)), :paused)
 }
 
 pub fn play_or_pause() {
   if @board.fall is none { return }
   was_playing = @is_playing
   wind_to(if @frame == @last_frame { 0 } else { @frame })
-  @is_playing = not was_playing
+  if not was_playing { @stance = :playing }
 }
 
 pub fn toggle_slow() { @is_slow = not @is_slow }
@@ -148,7 +133,7 @@ task play {
     last_time = now
   }
 
-  @is_playing = false
+  @stance = :paused
 }
 
 fn clatter(after: Size, up_to: Size) {
@@ -174,32 +159,12 @@ pub fn rearrange(scene: Scene) {
   @selected = min(@selected, scene.ladders.size - 1)
   @board.set_scene(scene)
   if @board.fall is not none { return }
-  (@is_free, @is_playing) = (false, false)
+  @stance = :held
   if stays_free { let_go() }
 }
 
-task suit_lesson {
-  restart on @lesson
-
-  display.set(:star, @lesson == :the_star)
-  display.set(:forces, @lesson is :two_thirds | :on_the_edge | :the_arch)
-}
-
-pub fn open(next: Lesson) {
-  if @board.scene != scene_of(@lesson) {
-    offer_undo("The board was cleared for “{next.title}”.", @lesson, @board.scene)
-  }
-
-  put_up(next, scene_of(next))
-}
-
-fn put_up(next: Lesson, scene: Scene) {
+// Starts over with a clean board.
+pub fn put_up(scene: Scene) {
   stand_up()
-  (@lesson, @selected, @board) = (next, 0, Board(scene))
-}
-
-pub action offer_undo(message: Text, earlier: Lesson, scene: Scene) {
-  restart if running
-
-  if await toasts.show_with_button(message, "Undo") { put_up(earlier, scene) }
+  (@selected, @board) = (0, Board(scene))
 }

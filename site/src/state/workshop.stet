@@ -1,5 +1,6 @@
 // Changes to the ladders and the surfaces.
 import ../rules/scene { Ladder, Roughness, Rung, Surface, icy, max_ladders, rough, toggle }
+import ./course
 import ./session
 
 pub table Fitting | label: Str {
@@ -57,7 +58,7 @@ pub fn add_ladder() {
 
 pub fn remove_ladder() {
   if session.ladders.size == 1 { return }
-  session.offer_undo("The ladder was removed.", session.lesson, session.board.scene)
+  course.offer_undo("The ladder was removed.")
   var changed = copy session.board.scene
   changed.ladders.remove(session.selected)
   session.rearrange(changed)

@@ -1,14 +1,14 @@
 // The row of lessons, and what to try in the one that's open.
 import ../rules/lessons { Lesson, prompt }
-import ../state/session
+import ../state/course
 
 pub view LessonPicker() {
   <div class="lessons" role="group" aria-label="Lessons">
     for lesson in Lesson.all {
       <button
         class="ghost small"
-        aria-pressed={lesson == session.lesson}
-        on.click={session.open(lesson)}
+        aria-pressed={lesson == course.lesson}
+        on.click={course.open(lesson)}
       >
         {lesson.title}
       </button>
@@ -17,5 +17,5 @@ pub view LessonPicker() {
 }
 
 pub view Prompt() {
-  <p class="prompt">{prompt(session.lesson)}</p>
+  <p class="prompt">{prompt(course.lesson)}</p>
 }
