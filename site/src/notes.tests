@@ -8,14 +8,14 @@ fn told(tab: BrowserTab) -> List<Text> { tab.texts(css(".notes li > :last-child"
 
 test "the forecast says whether a held ladder would stand, and what floor it needs" {
   tab = open_scene(Room { floor: 29 }, [Ladder { lean: 600 }])
-  expect tab.texts(css(".notes p")) == [
-    "Held at 60.0°. Let go, it would stand.",
+  expect tab.texts(css(".lead, .need")) == [
+    "Held at 60.0°. Let go, it would stay put.",
     "It needs a floor with μ ≥ 0.29, and this one has 0.29.",
   ]
 
   // Half the cotangent of 50 degrees is 0.4195.
   tab.type("Lean", "500")
-  expect tab.texts(css(".notes p")) == [
+  expect tab.texts(css(".lead, .need")) == [
     "Held at 50.0°. Let go, its foot would slip.",
     "It needs a floor with μ ≥ 0.42, and this one has 0.29.",
   ]
@@ -42,7 +42,7 @@ test "a ladder that a rough floor has saved is kicked again from where it stoppe
   tab = open_scene(Room { floor: 60 }, [Ladder {}])
   tab.click("Let go")
   wait(1s)
-  expect told(tab) == ["It stands. Friction is enough to hold it."]
+  expect told(tab) == ["It stays put."]
   tab.click("Kick")
   wait(2s)
   expect told(tab) == ["A kick!", "The foot slips.", "It comes to rest."]

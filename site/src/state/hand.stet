@@ -42,7 +42,9 @@ fn target_of(event: PointerEvent) -> Target? {
 }
 
 pub fn down(event: PointerEvent) {
-  if event.button != 0 or @press is not none { return }
+  // A second finger is ignored. The same pointer coming down again means that its release was lost.
+  if event.button != 0 or (@press is some(held) and held.pointer != event.id) { return }
+  @press = none
   target = target_of(event) else return
   var offset = vec2(0.0, 0.0)
   if target is :rung(index, rung) {

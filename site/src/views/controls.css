@@ -4,3 +4,8 @@
 .timeline input { flex: 1; width: 0; min-width: 0 }
 .clock { min-width: 3.4em; text-align: right; color: var(--muted-foreground) }
 .primary { padding-inline: 1.3rem; font-weight: 700 }
+
+@media (width < 40rem) {
+  .actions { flex: 1 1 100%; gap: 0.25rem }
+  .actions button { flex: 1; flex-direction: column; gap: 0.1rem; height: auto; padding: 0.4rem 0.2rem; font-size: 0.8rem }
+}

@@ -2,3 +2,7 @@
 button { flex: none }
 [aria-pressed="true"] { color: var(--primary-text) }
 .prompt { margin: 0; color: var(--chalk-faint) }
+
+@media (width < 56rem) {
+  .lessons { order: 1; flex-basis: 100% }
+}

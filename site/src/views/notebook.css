@@ -6,12 +6,13 @@
   font-size: 0.9rem;
 }
 
-section { display: flex; flex-direction: column; gap: 0.5rem; min-width: 0; min-height: 14rem }
-h2 { font-size: 1.15rem; font-style: italic }
+section { display: flex; flex-direction: column; gap: 0.5rem; min-width: 0 }
+h2 { font: italic 600 1.2rem var(--font-heading) }
+h2 small { font-weight: 400; color: var(--muted-foreground) }
 h2, p, dl, dd { margin: 0 }
 .law, .blank, dt { color: var(--muted-foreground) }
 .law { font-size: 0.85rem }
-.blank { margin: auto; max-width: 16em; text-align: center }
+.blank { margin: auto; padding-block: 2.6rem; max-width: 16em; text-align: center }
 
 dl { display: grid; gap: 0.2rem }
 dl > div { display: flex; justify-content: space-between }
@@ -28,7 +29,7 @@ text { fill: var(--muted-foreground); font-size: 125px; text-anchor: end }
 
 .dot { display: inline-block; width: 0.7em; height: 0.7em; margin-right: 0.5em; border-radius: 50%; background: hsl(var(--hue) 95% 76%) }
 
-.chalks { --background: var(--panel) }
+.chalks :global(:is(div, table, thead, tbody, tr, th, td)) { background: none }
 .chalks :global(table) { min-width: 0; table-layout: auto }
 .chalks :global(:is(th, td)) { height: auto; max-width: none; padding: 0.3rem 0.4rem; font-size: 0.85rem }
 .chalks :global(:is(th, td):first-child) { text-align: start }

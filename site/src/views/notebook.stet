@@ -15,7 +15,12 @@ pub view Notebook() {
 
   <div class="notebook">
     <section class="foot">
-      <h2>"The foot{whose}"</h2>
+      <h2>
+        "The foot{whose} "
+        <small>
+          if session.is_free { "at {words.time(session.frame)}" } else { "if it's let go" }
+        </small>
+      </h2>
       <p class="law">"It slips only when the sideways force is more than friction can give."</p>
       if session.shots[session.selected].motion.touch(:foot, :floor) is some(touch) {
         <Grip touch={touch}/>

@@ -1,7 +1,8 @@
 .notes { color: var(--chalk); font: italic 1rem/1.35 var(--font-heading) }
 p, ol { margin: 0; padding: 0 }
 .lead { font-size: 1.15em }
-.need, .when { color: var(--chalk-faint) }
+.hint { margin-top: 0.9em; font-size: 0.85em }
+.need, .hint, .when { color: var(--chalk-faint) }
 li { display: grid; grid-template-columns: 3.2em 1fr; margin-block: 0 0.25em; list-style: none }
 .parting { color: var(--real) }
 b { color: var(--timber) }

@@ -60,7 +60,7 @@ table sentence(event: Event) -> Text {
   :parted(parting) => "It leaves the wall {words.meters(parting.height)} up, at {words.percent(parting.share)} of its starting height."
   :returned        => "It falls back on the wall."
   :landed(speed)   => "It hits the floor at {speed.to_fixed(1)} m/s."
-  :stood           => "It stands. Friction is enough to hold it."
+  :stood           => "It stays put."
   :stopped         => "It comes to rest."
   :cut_off         => "It's still moving when the recording ends."
 }
@@ -73,12 +73,15 @@ view Forecast() {
     if session.ladders.size > 1 { <Name index={index}/> }
     "Held at {words.angle(ladder.lean)}. "
     match story.forecast(session.shots[index].motion) {
-      :stands => "Let go, it would stand."
+      :stands => "Let go, it would stay put."
       :slips => "Let go, its foot would slip."
       :buckles => "Let go, it would fall."
     }
   </p>
   <p class="need">{need(ladder, session.room)}</p>
+  <p class="hint">
+    "Drag the ladder to guide it. Tap a wall or the floor to make it icy or rough."
+  </p>
 }
 
 fn need(ladder: Ladder, room: Room) -> Text {

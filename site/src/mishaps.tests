@@ -1,0 +1,61 @@
+// Things that go wrong in a classroom.
+import test_tabs { css, open_blank_tab, open_tab, role, wait }
+import ./helpers { is_at, open_sample, point_to, press_at, rail }
+
+with test_tabs
+
+test "a finger can drag the ladder on a phone, where nothing spills off the screen" {
+  tab = open_blank_tab()
+  tab.add_touch_screen()
+  tab.resize(360, 740)
+  tab.visit("/")
+  board = role(:img, "The blackboard")
+  tab.finger_down(board, 936.0, 0.0)
+  tab.finger_move(board, 2250.0, 0.0)
+  tab.finger_up()
+  expect rail(tab)[0].x.is_near(2.25, 0.03)
+  expect not tab.overflows_horizontally(css("html"))
+}
+
+test "a ladder that's removed in the middle of a drag isn't dragged any more" {
+  tab = open_sample()
+  tab.click("Add a ladder")
+  press_at(tab, rail(tab, 1)[0].x, 0.0)
+  tab.press_in("Remove this ladder", "enter")
+  point_to(tab, 5.0, 0.0)
+  tab.pointer_up()
+  expect tab.count(css(".ladder")) == 1 and is_at(rail(tab)[0], 1.236, 0.0)
+}
+
+test "only the latest removal offers an Undo" {
+  tab = open_sample()
+  for _ in 0..2 { tab.click("Add a ladder") }
+  for _ in 0..2 { tab.click("Remove this ladder") }
+  wait(1s)
+  tab.click("Undo")
+  expect tab.count(css(".ladder")) == 2
+}
+
+test "a ladder that's let go flat or upright on ice just stays there" {
+  tab = open_sample()
+  tab.click("Floor icy")
+  tab.type("Lean", each("0", "900"))
+  before = rail(tab)
+  tab.click("Let go")
+  wait(1s)
+  expect rail(tab) == before and tab.is_visible("It stays put.")
+}
+
+test "a second tab doesn't disturb the first one's board" {
+  first = open_tab("/")
+  second = open_tab("/")
+  second.click("Paint race")
+  first.click("Hinged")
+  expect first.count(css(".ladder")) == 1 and second.count(css(".hinge")) == 0
+}
+
+test "random pressing never breaks the page" {
+  set_time_limit(240s)
+  tab = open_sample()
+  expect tab.run_random_steps(150) succeeds
+}
