@@ -38,14 +38,12 @@ fn Constraint.demand(self, velocity: Coordinates, share: F64) -> Demand {
   outward = @outward.gauge.dot(@outward.effect)
   along = @along.gauge.dot(@along.effect)
   shared = @outward.gauge.dot(@along.effect)
-  determinant = outward * along - shared * shared
   relief = shared / outward
-  hold = Force {
-    push: @reaction.push + (along * sinking + shared * sliding) / determinant,
-    sideways: @reaction.sideways - (shared * sinking + outward * sliding) / determinant,
-  }
+  contact = @reaction.push + relief * @reaction.sideways + sinking / outward
+  sideways = @reaction.sideways - (relief * sinking + sliding) / (along - relief * shared)
 
-  Demand { contact: @reaction.push + relief * @reaction.sideways + sinking / outward, hold, relief }
+  // The push comes from the other two, so that rounding can't make them disagree at a bare touch.
+  Demand { contact, hold: Force { push: contact - relief * sideways, sideways }, relief }
 }
 
 // Takes the velocity that the body would have if it touched nothing, and returns the one that it
