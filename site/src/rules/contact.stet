@@ -7,6 +7,9 @@ const strongest = 1e12
 
 // A force on a ladder, in newtons. `push` is straight out of the surface, so a pull is negative.
 pub data Force { push: F64 = 0.0, sideways: F64 = 0.0 }
+pub Force is vector
+
+pub fn Force.size(self) -> F64 { @push.abs() + @sideways.abs() }
 
 pub type Grip = apart | holding | slipping
 

@@ -115,8 +115,7 @@ test "a hinged ladder stands as an arch, if the floor can take its thrust" {
 }
 
 // Whatever happens, the surfaces don't give way, and only the boot adds energy.
-test "a kicked ladder stays in the room, and obeys its contacts" (ladder: Ladder, room: Room) {
-  set_time_limit(120s)
+fn expect_lawful_kick(ladder: Ladder, room: Room) {
   var motion = Motion.released(ladder, room)
   motion.kick()
   var energy = motion.energy()
@@ -135,6 +134,21 @@ test "a kicked ladder stays in the room, and obeys its contacts" (ladder: Ladder
       expect touch.reaction.sideways * touch.slide <= 1e-4 * touch.reaction.push
     }
   }
+}
+
+test "a kicked ladder stays in the room, and obeys its contacts" (ladder: Ladder, room: Room) {
+  set_time_limit(120s)
+  expect_lawful_kick(ladder, room)
+}
+
+test "so does one that lands on both ends at once" {
+  ladder = Ladder { side: :right, length: 265, lean: 590, cans: Set.of([6, 7]), can_mass: 23 }
+  expect_lawful_kick(ladder, Room { floor: 61, right_wall: 55 })
+}
+
+test "so does a loaded one whose foot is forced along a rough floor" {
+  ladder = Ladder { lean: each(600, 750, 850), cans: Set.of([each(0..=10)]), can_mass: 40 }
+  expect_lawful_kick(ladder, Room { left_wall: 90, floor: each(60, 90) })
 }
 
 test "a heavy top that whips round its hinge gains no energy" {
