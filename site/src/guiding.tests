@@ -38,3 +38,10 @@ test "Guide draws the whole astroid, and puts the ladder back" {
     and is_at(astroid[90], 0.0, 4.0)
   expect is_at(rail(tab)[0], 1.236, 0.0) and not tab.is_disabled("Guide")
 }
+
+test "a ladder that's grabbed off center moves as far as the hand does" {
+  tab = open_sample()
+  press_at(tab, 1.436, 0.0)
+  point_to(tab, 2.2, 0.0)
+  expect is_at(rail(tab)[0], 2.0, 0.0)
+}

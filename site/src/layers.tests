@@ -1,6 +1,6 @@
 import test_tabs { css, open_tab, wait }
 import ./helpers { is_at, open_sample, open_scene, point_to, points, press_at, rail }
-import ./rules/scene { Ladder, Room }
+import ./rules/scene { Ladder, Room, Sweep }
 
 with test_tabs
 
@@ -47,4 +47,14 @@ test "the whole star mirrors the marks, and the ladder can still be dragged" {
   point_to(tab, 4.0 + 3.464 * 0.56, 2.2)
   tab.pointer_up()
   expect is_at(rail(tab)[2], 0.0, 2.0)
+}
+
+test "a ladder on the right wall is mirrored about its own corner" {
+  tab = open_scene(Room {}, [Ladder { side: :right, sweep: Sweep { low: 0, high: 900 } }])
+  tab.click("Whole star")
+  wait(1s)
+  drawn = tab.bounding_box(css("#marks-0"))
+  opposite = tab.bounding_box(css(".blackboard use:last-of-type"))
+  expect (opposite.x - drawn.x).is_near(drawn.width, 3.0)
+    and (opposite.y - drawn.y).is_near(drawn.height, 3.0)
 }

@@ -83,3 +83,14 @@ test "there are one to three ladders, and a removed one can be brought back" {
   tab.click("Undo")
   expect tab.count(css(".ladder")) == 3
 }
+
+test "a change in mid-fall drops the ladder again, unless it was kicked" {
+  tab = open_sample()
+  tab.click("Floor icy")
+  start = each("Let go", "Kick")
+  tab.click(start)
+  wait(300ms)
+  tab.type("Floor friction", "5")
+  wait(2s)
+  expect if start == "Kick" { is_at(rail(tab)[2], 0.0, 3.804) } else { rail(tab)[2].y < 0.5 }
+}

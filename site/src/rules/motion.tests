@@ -180,3 +180,12 @@ test "a hard knock on a rough floor gains no energy" {
     expect motion.energy() < before * 1.002 + 1e-9
   }
 }
+
+test "each wall has its own roughness, whichever one the ladder leans on" {
+  motion = Motion.released(
+    Ladder { side: each(scene.Side.left, :right) },
+    Room { left_wall: 10, right_wall: 20 },
+  )
+  expect (motion.roughness(:wall), motion.roughness(:far_wall))
+    == if motion.side == :left { (10, 20) } else { (20, 10) }
+}
