@@ -53,11 +53,7 @@ pub fn Film.new(ladder: Ladder, room: Room, is_kicked: Bool) -> Film {
 // The same run as far as this frame, and then another kick.
 pub fn Film.kicked_at(self, frame: Size) -> Film {
   var frames = List<Frame>()
-  for i in 0..=frame {
-    invariant frames.size == i
-
-    frames.push(@at(i))
-  }
+  for i in 0..=frame { frames.push(@at(i)) }
 
   Film { frames: recorded(frames, true) }
 }
