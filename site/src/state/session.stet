@@ -1,5 +1,6 @@
 // The board, and what the teacher is doing with it.
 import ../rules/board { Board }
+import ../rules/diagram { Diagram }
 import ../rules/film { Frame, frames_per_second }
 import ../rules/scene { Lean, Scene, upright }
 import ../rules/sketch { Camera }
@@ -41,6 +42,7 @@ pub live shots: List<Frame> = if @is_free and @board.fall is some(fall) {
 // The ladder that the panels are about.
 pub var selected: Size = 0
 pub live ladder = @ladders[@selected]
+pub live diagram = Diagram(@shots[@selected].motion)
 
 pub live camera = if display.shows(:star) { Camera.on_corner(@ladder.side) } else { Camera {} }
 

@@ -1,6 +1,6 @@
 // Arrows for a ladder's weight, and for what each surface is doing to it.
 import vectors { vec2 }
-import ../rules/motion { Motion }
+import ../rules/diagram { Diagram }
 import ../rules/pose { Point }
 import ../rules/scene { Side }
 import ../rules/sketch { coordinates, spot }
@@ -11,17 +11,17 @@ const weight_length = 1.1
 const longest = 1.6
 const shortest = 0.02
 
-pub view Forces(side: Side, motion: Motion) {
+pub view Forces(side: Side, diagram: Diagram) {
   <g class="forces">
     <Arrow
       kind="weight"
       side={side}
-      from={motion.center()}
+      from={diagram.center}
       way={vec2(0.0, -1.0)}
-      newtons={motion.body.weight()}
-      weight={motion.body.weight()}
+      newtons={diagram.weight}
+      weight={diagram.weight}
     />
-    for touch in motion.touches key "{touch.joint.name} {touch.face.name}" {
+    for touch in diagram.touches key "{touch.joint.name} {touch.face.name}" {
       <g data-face={touch.face.name}>
         <Arrow
           kind="push"
@@ -29,7 +29,7 @@ pub view Forces(side: Side, motion: Motion) {
           from={touch.point}
           way={touch.face.outward}
           newtons={touch.reaction.push}
-          weight={motion.body.weight()}
+          weight={diagram.weight}
         />
         <Arrow
           kind="friction"
@@ -37,7 +37,7 @@ pub view Forces(side: Side, motion: Motion) {
           from={touch.point}
           way={touch.face.along}
           newtons={touch.reaction.sideways}
-          weight={motion.body.weight()}
+          weight={diagram.weight}
         />
       </g>
     }

@@ -22,7 +22,7 @@ pub view Notebook() {
         </small>
       </h2>
       <p class="law">"It slips only when the sideways force is more than friction can give."</p>
-      if session.shots[session.selected].motion.touch(:foot, :floor) is some(touch) {
+      if session.diagram.touch(:foot, :floor) is some(touch) {
         <Grip touch={touch}/>
       } else {
         <p class="blank">"The foot is off the floor."</p>

@@ -51,7 +51,7 @@ view Scenery() {
     }
   }
   if display.shows(:forces) {
-    <Forces side={session.ladder.side} motion={session.shots[session.selected].motion}/>
+    <Forces side={session.ladder.side} diagram={session.diagram}/>
   }
   <Pointed/>
 }

@@ -1,0 +1,84 @@
+// These hold the diagram of each resting ladder to statics, worked out from its pose alone.
+import vectors { vec2 }
+import ./film { Film }
+import ./scene { Ladder, Room, Rung }
+import ./story
+
+// A force in newtons, and the rung that it acts on.
+data Load { rung: F64, at: Point, force: Point }
+
+fn loads(ladder: Ladder, pose: Pose, diagram: Diagram) -> List<Load> {
+  half = vec2(0.0, -9.81 * 3.0 * ladder.meters() / 2.0)
+  var found: List<Load> = [
+    Load { rung: 2.5, at: pose.foot.mix(pose.knee, 0.5), force: half },
+    Load { rung: 7.5, at: pose.knee.mix(pose.top, 0.5), force: half },
+  ]
+  can = vec2(0.0, -9.81 * F64(ladder.can_mass))
+  for rung in ladder.cans {
+    found.push(Load { rung: F64(rung), at: pose.at(rung), force: can })
+  }
+
+  for Touch { joint, face, reaction, .. } in diagram.touches {
+    force = face.outward * reaction.push + face.along * reaction.sideways
+    found.push(Load { rung: F64(joint.rung), at: pose.at(joint.rung), force })
+  }
+
+  found
+}
+
+fn expect_balance(ladder: Ladder, pose: Pose, diagram: Diagram) {
+  all = loads(ladder, pose, diagram)
+  expect all.sum(it => it.force.x).abs() < 0.05 and all.sum(it => it.force.y).abs() < 0.05
+
+  // A loose hinge passes on no torque, so each half has to balance about it by itself.
+  lower = all.filter(it => it.rung < 5.0).sum(it => (it.at - pose.knee).cross(it.force))
+  upper = all.filter(it => it.rung > 5.0).sum(it => (it.at - pose.knee).cross(it.force))
+  expect (lower + upper).abs() < 0.05
+  if ladder.is_hinged { expect lower.abs() < 0.05 }
+}
+
+fn expect_lawful_touches(ladder: Ladder, room: Room, pose: Pose, diagram: Diagram) {
+  for touch in diagram.touches {
+    roughness = room.roughness(match touch.face {
+      :wall => ladder.side.wall
+      :floor => :floor
+      :far_wall => ladder.side.far_wall
+    })
+
+    expect touch.face.gap(pose.at(touch.joint.rung)).abs() < 0.001
+    expect (touch.point - pose.at(touch.joint.rung)).length() < 0.001
+    expect touch.reaction.sideways.abs() <= F64(roughness) / 100.0 * touch.reaction.push
+    expect not touch.is_sliding()
+  }
+}
+
+// The ends of whatever lies flat touch only the floor, and each uses the same part of its grip.
+fn expect_no_strain(pose: Pose, diagram: Diagram) {
+  lying = diagram.touches.filter(it => pose.knee.y < 1e-4 and it.point.y < 1e-4)
+  for touch in lying {
+    expect touch.face == :floor
+    part = touch.reaction.sideways / touch.reaction.push
+    expect part.is_near(lying[0].reaction.sideways / lying[0].reaction.push, 1e-6)
+    if max(pose.foot.y, pose.top.y) < 1e-4 { expect part == 0.0 }
+  }
+}
+
+// Checks every frame from "It comes to rest." or "It stays put." on.
+fn expect_statics_at_rest(ladder: Ladder, room: Room, film: Film) {
+  ending = story.beats(film).first_where(it => it.event is :stopped | :stood) else return
+  for frame in film.frames[ending.frame..] {
+    diagram = Diagram(frame.motion)
+    expect_no_strain(frame.pose, diagram)
+    expect_balance(ladder, frame.pose, diagram)
+    expect_lawful_touches(ladder, room, frame.pose, diagram)
+  }
+}
+
+test "a ladder at rest is shown in balance, and nothing that lies flat is strained" (
+  ladder: Ladder,
+  room: Room,
+  is_kicked: Bool,
+) {
+  set_time_limit(120s)
+  expect_statics_at_rest(ladder, room, Film(ladder, room, is_kicked))
+}
