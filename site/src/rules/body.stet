@@ -26,7 +26,7 @@ Pairing is vector
 pub type Body {
   pub readonly mass: F64,
   length: F64,
-  is_hinged: Bool,
+  pub readonly is_hinged: Bool,
   center: Reach,
   inertia: Pairing,
 }
@@ -61,6 +61,19 @@ pub fn Body.new(ladder: Ladder) -> Body {
 }
 
 pub fn Body.weight(self) -> F64 { @mass * gravity }
+
+// The part of the weight that each joint bears, when each rigid piece hands its own to its ends.
+pub fn Body.weight_at(self, joint: Joint) -> F64 {
+  (lower, upper) = (@center.lower / @length, @center.upper / @length)
+  @weight() * match (@is_hinged, joint) {
+    (true, :foot) => 1.0 - 2.0 * lower
+    (true, :knee) => 2.0 * (lower - upper)
+    (true, :top) => 2.0 * upper
+    (false, :foot) => 1.0 - lower - upper
+    (false, :knee) => 0.0
+    (false, :top) => lower + upper
+  }
+}
 
 // Where the body is while its ladder is held.
 pub fn Body.held_place(self, ladder: Ladder) -> Coordinates {

@@ -34,6 +34,14 @@ pub fn Reaction.apart(roughness: Roughness) -> Reaction {
   Reaction { roughness, grip: :apart, push: 0.0, sideways: 0.0 }
 }
 
+// A surface that bears a weight, and is asked for nothing sideways.
+pub fn Reaction.bearing(weight: F64, roughness: Roughness) -> Reaction {
+  claim result.push == weight and result.sideways == 0.0
+
+  if not (0.0 <= weight <= strongest) { panic("no surface can bear this weight") }
+  Reaction { roughness, grip: :holding, push: weight, sideways: 0.0 }
+}
+
 pub fn Reaction.force(self) -> Force { Force { push: @push, sideways: @sideways } }
 
 // What it would take to keep one point of a ladder against a surface.

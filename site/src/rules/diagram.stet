@@ -1,11 +1,20 @@
 // The forces that the page shows on a ladder, in the foot's card and as arrows.
+//
+// Statics lets the two ends of something that lies flat strain against each other by any amount,
+// and the solver keeps whatever strain it had when the ladder stopped. That moves nothing, but it
+// would mislead, so the forces on whatever lies flat and still are worked out afresh here.
+import ./contact { Demand, Force, Reaction, respond }
 import ./motion { Face, Motion, Touch }
 import ./pose { Joint, Point, Pose }
 
 // A joint that's lower than this many meters is drawn on the floor.
 const floor_level = 0.0005
 
+// A ladder that's held counts as moving, unless it would stay put. A flat one is at rest too.
+pub type Posture = moving | resting | flat
+
 pub type Diagram {
+  pub readonly posture: Posture,
   pub readonly center: Point,
   pub readonly weight: F64,
   pub readonly touches: List<Touch>,
@@ -20,7 +29,8 @@ pub fn Diagram.new(motion: Motion) -> Diagram {
   // One that's moving is shown with the forces that move it.
   claim if not motion.is_still() { identical(result.touches, motion.touches) }
 
-  Diagram { center: motion.center(), weight: motion.body.weight(), touches: motion.touches }
+  (posture, touches) = shown(motion)
+  Diagram { posture, center: motion.center(), weight: motion.body.weight(), touches }
 }
 
 pub fn Diagram.touch(self, joint: Joint, face: Face) -> Touch? {
@@ -31,4 +41,44 @@ fn is_down(point: Point) -> Bool { point.y < floor_level }
 
 fn is_flat(pose: Pose) -> Bool {
   is_down(pose.foot) and is_down(pose.knee) and is_down(pose.top)
+}
+
+fn shown(motion: Motion) -> (Posture, List<Touch>) {
+  pose = motion.pose()
+  if motion.is_still() and is_flat(pose) { return (:flat, flat_touches(motion)) }
+  touches = motion.resting_touches() else return (:moving, motion.touches)
+  if motion.body.is_hinged and is_down(pose.knee) {
+    if is_down(pose.foot) { return (:resting, half_flat_touches(motion, touches, :foot)) }
+    if is_down(pose.top) { return (:resting, half_flat_touches(motion, touches, :top)) }
+  }
+
+  (:resting, touches)
+}
+
+fn on_floor(motion: Motion, joint: Joint, reaction: Reaction) -> Touch {
+  Touch { joint, face: :floor, point: motion.pose().at(joint.rung), reaction }
+}
+
+fn flat_touches(motion: Motion) -> List<Touch> {
+  (body, floor) = (motion.body, motion.roughness(:floor))
+  body.joints()
+    .map(joint => on_floor(motion, joint, Reaction.bearing(body.weight_at(joint), floor)))
+}
+
+// The half from the knee to `end` lies flat, and the other half keeps what its wall gives it. The
+// floor bears the rest, and shares out the sideways force in proportion to its two pushes.
+fn half_flat_touches(motion: Motion, touches: [Touch], end: Joint) -> List<Touch> {
+  on_wall = touches.filter(touch => touch.joint != end and touch.joint != :knee)
+  rest = Force {
+    push: motion.body.weight() - on_wall.sum(touch => touch.force().y),
+    sideways: -on_wall.sum(touch => touch.force().x),
+  }
+
+  at_end = rest * (motion.body.weight_at(end) / rest.push)
+  shares = [(end, at_end), (Joint.knee, rest - at_end)].map(((joint, hold)) => {
+    demand = Demand { contact: hold.push, hold, relief: 0.0 }
+    on_floor(motion, joint, respond(demand, motion.roughness(:floor)))
+  })
+
+  shares + on_wall
 }

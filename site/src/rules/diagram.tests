@@ -1,7 +1,7 @@
 // These hold the diagram of each resting ladder to statics, worked out from its pose alone.
 import vectors { vec2 }
 import ./film { Film }
-import ./scene { Ladder, Room, Rung }
+import ./scene { Ladder, Room }
 import ./story
 
 // A force in newtons, and the rung that it acts on.
@@ -68,6 +68,7 @@ fn expect_statics_at_rest(ladder: Ladder, room: Room, film: Film) {
   ending = story.beats(film).first_where(it => it.event is :stopped | :stood) else return
   for frame in film.frames[ending.frame..] {
     diagram = Diagram(frame.motion)
+    expect diagram.posture != :moving
     expect_no_strain(frame.pose, diagram)
     expect_balance(ladder, frame.pose, diagram)
     expect_lawful_touches(ladder, room, frame.pose, diagram)
@@ -81,4 +82,40 @@ test "a ladder at rest is shown in balance, and nothing that lies flat is strain
 ) {
   set_time_limit(120s)
   expect_statics_at_rest(ladder, room, Film(ladder, room, is_kicked))
+}
+
+// Generated scenes seldom end with a half on a rough wall, or with an end wedged in a corner.
+test "so is one that's let go low down, on rough surfaces" {
+  ladder = Ladder {
+    is_hinged: each(false, true),
+    lean: each(0, 20, 300, 600),
+    cans: Set.of([2, 9]),
+  }
+
+  room = Room { left_wall: each(10, 90), floor: each(10, 20, 90) }
+  expect_statics_at_rest(ladder, room, Film(ladder, room, false))
+}
+
+test "a flat ladder is unstrained before another kick, and while that presses it on a wall" {
+  (ladder, room) = (Ladder { length: 450, lean: 780 }, Room { floor: 5, right_wall: 60 })
+
+  // The second kick closes the last gap, so the third moves nothing.
+  film = Film(ladder, room, true).kicked_at(1000).kicked_at(1500)
+  for frame in film.frames[1400..] {
+    expect frame.motion.is_still() and frame.pose.foot.x.is_near(8.0, 1e-6)
+    expect_no_strain(frame.pose, Diagram(frame.motion))
+    expect_balance(ladder, frame.pose, Diagram(frame.motion))
+  }
+}
+
+test "a ladder that's about to slip is shown with the forces that it's about to feel" {
+  released = Motion.released(Ladder { is_hinged: each(false, true), lean: 600 }, Room { floor: 20 })
+  expect Diagram(released).posture == :moving and Diagram(released).touches == released.touches
+}
+
+test "a ladder that leans by a hair isn't taken for a flat one" {
+  ladder = Ladder { length: 250, lean: 1, cans: Set.of([0]), can_mass: 40 }
+  diagram = Diagram(Motion.released(ladder, Room { left_wall: 90, floor: 90 }))
+  expect diagram.posture == :resting and diagram.touch(:top, :floor) is none
+  expect (diagram.touch(:foot, :floor)?.reaction.sideways else 0.0) < -30.0
 }

@@ -23,6 +23,9 @@ const softest_knock = 0.5
 // A speed below this is only the solver's rounding.
 const slowest_slide = 1e-7
 
+// The forces on a ladder that has just stopped have settled after this many steps.
+const settling_steps = 5
+
 // The surfaces, as a ladder sees them. The floor gives back some speed, and plaster gives none.
 pub table Face | outward: Point  | along: Point   | offset: F64 | bounce: F64 {
   wall         | vec2(1.0, 0.0)  | vec2(0.0, 1.0) | 0.0         | 0.0
@@ -41,6 +44,11 @@ pub data Touch {
   // The joint's speed along the surface, and the speed at which it struck, if it has just struck.
   slide: F64 = 0.0,
   knock: F64 = 0.0,
+}
+
+// The whole force, with x away from the ladder's wall and y up.
+pub fn Touch.force(self) -> Point {
+  @face.outward * @reaction.push + @face.along * @reaction.sideways
 }
 
 pub fn Touch.is_sliding(self) -> Bool {
@@ -74,6 +82,15 @@ pub fn Motion.is_steady(self) -> Bool {
   var trial = copy self
   trial.step()
   trial.is_still()
+}
+
+// The touches that keep it still when it's left alone, or none if it's moving or about to. Its own
+// may be from the step that stopped it, and those don't balance.
+pub fn Motion.resting_touches(self) -> List<Touch>? {
+  if not @is_still() { return none }
+  var trial = Motion { ..self, boot_steps_left: 0 }
+  for _ in 0..settling_steps { trial.step() }
+  if trial.is_still() { trial.touches } else { none }
 }
 
 pub fn Motion.center(self) -> Point { vec2(@place.x, @place.y) }
@@ -166,7 +183,7 @@ fn Motion.approach(self, joint: Joint, face: Face, lever: Lever) -> Touch {
   Touch { joint, face, point: lever.point, reaction, knock: if strikes { speed } else { 0.0 } }
 }
 
-fn Motion.roughness(self, face: Face) -> Roughness {
+pub fn Motion.roughness(self, face: Face) -> Roughness {
   @room.roughness(match face {
     :wall => @side.wall
     :floor => :floor

@@ -1,5 +1,6 @@
 // These compare the simulation with answers that are worked out on paper.
 import ./body { gravity }
+import ./diagram { Diagram }
 import ./scene { Lean, Rung }
 
 fn Motion.run(edit self, seconds: F64) {
@@ -188,4 +189,35 @@ test "each wall has its own roughness, whichever one the ladder leans on" {
   )
   expect (motion.roughness(:wall), motion.roughness(:far_wall))
     == if motion.side == :left { (10, 20) } else { (20, 10) }
+}
+
+// A bare hinged ladder that's put down with its hinge on the floor, as few falls would leave it.
+fn kneeling(knee_x: F64, lower_degrees: F64, upper_degrees: F64) -> Diagram {
+  var motion = Motion.released(Ladder { is_hinged: true }, Room { floor: 90 })
+  motion.place = Coordinates {
+    lower: lower_degrees.to_radians(),
+    upper: upper_degrees.to_radians(),
+  }
+
+  knee = motion.pose().knee
+  motion.place += Coordinates { x: knee_x - knee.x, y: -knee.y }
+  Diagram(motion)
+}
+
+fn is_shown(diagram: Diagram, joint: Joint, face: Face, x: F64, y: F64) -> Bool {
+  touch = diagram.touch(joint, face) else return false
+  (touch.force() - vec2(x, y)).length() < 0.02
+}
+
+// Each half weighs 58.86 newtons. At 45 degrees, an icy wall pushes one with half of that.
+test "when it's the upper half that lies flat, the top and the hinge share the friction" {
+  diagram = kneeling(2.0.sqrt(), -135.0, 180.0)
+  expect diagram.touches.size == 3 and is_shown(diagram, :foot, :wall, 29.43, 0.0)
+  expect is_shown(diagram, :top, :floor, -7.36, 29.43)
+  expect is_shown(diagram, :knee, :floor, -22.07, 88.29)
+}
+
+test "a folded ladder that leans on its hinge has no flat half to share with" {
+  diagram = kneeling(2.0.sqrt(), -135.0, 45.0)
+  expect diagram.touches.size == 3 and is_shown(diagram, :knee, :floor, -58.86, 117.72)
 }

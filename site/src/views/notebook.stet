@@ -23,7 +23,7 @@ pub view Notebook() {
       </h2>
       <p class="law">"It slips only when the sideways force is more than friction can give."</p>
       if session.diagram.touch(:foot, :floor) is some(touch) {
-        <Grip touch={touch}/>
+        <Grip touch={touch} lies_flat={session.diagram.posture == :flat}/>
       } else {
         <p class="blank">"The foot is off the floor."</p>
       }
@@ -40,7 +40,7 @@ pub view Notebook() {
   </div>
 }
 
-view Grip(touch: Touch) {
+view Grip(touch: Touch, lies_flat: Bool) {
   reaction = touch.reaction
   limit = friction_limit(reaction.roughness, reaction.push)
   used = if limit > 0.0 { reaction.sideways.abs() / limit } else { 0.0 }
@@ -54,7 +54,7 @@ view Grip(touch: Touch) {
     <div style.width="{(used * 100.0).round_to(1)}%"></div>
   </div>
   <p>
-    match (touch.is_sliding(), limit > 0.0) {
+    match (touch.is_sliding(), limit > 0.0 and not lies_flat) {
       (true, true) => "That isn't enough to stop it, so it slips."
       (true, false) => "It slips, with no friction to stop it."
       (false, true) => "It holds, on {words.percent(used)} of its grip."
