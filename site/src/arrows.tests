@@ -1,5 +1,7 @@
 // Whether the force arrows can be read, as Chromium lays them out.
 import test_tabs { BrowserTab, css, open_tab, wait }
+import ./helpers { open_scene }
+import ./rules/scene { Ladder, Room }
 
 with test_tabs
 
@@ -39,4 +41,28 @@ test "the arch ends with its foot and top together, and each has labels of its o
   expect tab.is_visible("It comes to rest.") and tab.count(css("[data-face=floor] .push")) == 2
   expect_labels_apart(tab)
   expect_on_board(tab)
+}
+
+test "any ladder's arrows can be read all through its fall, in any view" (
+  ladder: Ladder,
+  room: Room,
+  is_kicked: Bool,
+  is_starry: Bool,
+  is_phone: Bool,
+) {
+  set_time_limit(120s)
+  tab = open_scene(room, [ladder])
+  tab.set_reduced_motion(true)
+  if is_phone { tab.resize(360, 740) }
+  if is_starry { tab.click("Whole star") }
+  tab.click("Forces")
+  expect_on_board(tab)
+  tab.click(if is_kicked { "Kick" } else { "Let go" })
+  last = (tab.attribute("Time", "max") else "").to_int() else panic("it has no end")
+  for frame in [last / 16, last / 8, last / 4, last / 2, last] {
+    tab.type("Time", "{frame}")
+    expect_on_board(tab)
+  }
+
+  expect_labels_apart(tab)
 }
