@@ -13,8 +13,6 @@
   --push: #8fe3ff;
   --friction: #ff9d8a;
   --real: #ffc98a;
-  /* The board's lettering and chalk lines grow on a small screen, where the board itself shrinks. */
-  --lettering: 1;
 }
 
 html, body { background: #121a19 }
@@ -53,7 +51,6 @@ h1 { margin: 0; font-size: 1.7rem; font-style: italic; font-weight: 600; white-s
 }
 
 @media (width < 40rem) {
-  :root { --lettering: 1.7 }
   main { padding-inline: 0.6rem }
   main > header { column-gap: 0.5rem }
   h1 { font-size: 1.5rem }

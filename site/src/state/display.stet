@@ -1,4 +1,4 @@
-// Which layers of the drawing are shown.
+// Which layers of the drawing are shown, and how boldly.
 
 pub table Layer | label: Str {
   guided        | "Guided"
@@ -9,6 +9,18 @@ pub table Layer | label: Str {
 }
 
 var shown = Set.of([Layer.guided, :free, :copies])
+
+// The board's lettering and chalk lines grow on a small screen, where the board itself shrinks.
+pub var lettering = lettering_for_screen()
+
+fn lettering_for_screen() -> F64 { if Window.matches_media("(width < 40rem)") { 1.7 } else { 1.0 } }
+
+task follow_screen {
+  loop {
+    await Window.wait_for(["resize"])
+    @lettering = lettering_for_screen()
+  }
+}
 
 pub fn shows(layer: Layer) -> Bool { @shown.has(layer) }
 

@@ -10,7 +10,9 @@ text {
   stroke-width: 50;
   stroke-linejoin: round;
   paint-order: stroke;
-  font: 600 calc(125px * var(--lettering)) var(--font-sans);
+  font-family: var(--font-sans);
+  font-style: normal;
+  font-weight: 600;
   text-anchor: middle;
   dominant-baseline: central;
 }

@@ -14,6 +14,7 @@ pub view Stage() {
     <svg
       class="blackboard"
       viewBox="{sketch.left} {sketch.top} {sketch.width} {sketch.height}"
+      style.--lettering={display.lettering}
       role="img"
       aria-label="The blackboard"
       class.over-ladder={hand.hovered is some(:rung(_, _))}
@@ -50,9 +51,7 @@ view Scenery() {
       <Effects index={index} side={session.ladders[index].side}/>
     }
   }
-  if display.shows(:forces) {
-    <Forces side={session.ladder.side} diagram={session.diagram}/>
-  }
+  if display.shows(:forces) { <Forces/> }
   <Pointed/>
 }
 

@@ -43,21 +43,30 @@ test "the arch ends with its foot and top together, and each has labels of its o
   expect_on_board(tab)
 }
 
-test "any ladder's arrows can be read all through its fall, in any view" (
-  ladder: Ladder,
-  room: Room,
-  is_kicked: Bool,
-  is_starry: Bool,
-  is_phone: Bool,
-) {
+// Each of these drives an arrow toward a different edge of the board.
+const hard_scenes: List<(Ladder, Room)> = [
+  (Ladder { length: 450, lean: 780 }, Room { floor: 5, right_wall: 90 }),
+  (Ladder { length: 450, lean: 880, cans: Set.of([10]) }, Room { left_wall: 90, floor: 90 }),
+  (
+    Ladder { side: :right, is_hinged: true, bend: 90, lean: 900 },
+    Room { floor: 90, right_wall: 90 },
+  ),
+  (
+    Ladder { side: :right, is_hinged: true, lean: 600, cans: Set.of([4, 5, 6]), can_mass: 40 },
+    Room { floor: 20, right_wall: 30 },
+  ),
+]
+
+test "the arrows can be read all through a fall, on any screen and in either view" {
   set_time_limit(120s)
+  (ladder, room) = hard_scenes[each(0..hard_scenes.size)]
   tab = open_scene(room, [ladder])
   tab.set_reduced_motion(true)
-  if is_phone { tab.resize(360, 740) }
-  if is_starry { tab.click("Whole star") }
+  if each(false, true) { tab.resize(360, 740) }
+  if each(false, true) { tab.click("Whole star") }
   tab.click("Forces")
   expect_on_board(tab)
-  tab.click(if is_kicked { "Kick" } else { "Let go" })
+  tab.click("Kick")
   last = (tab.attribute("Time", "max") else "").to_int() else panic("it has no end")
   for frame in [last / 16, last / 8, last / 4, last / 2, last] {
     tab.type("Time", "{frame}")
@@ -65,4 +74,17 @@ test "any ladder's arrows can be read all through its fall, in any view" (
   }
 
   expect_labels_apart(tab)
+}
+
+test "the labels grow when the window is narrowed to a phone's" {
+  tab = open_scene(Room { floor: 60 }, [Ladder {}])
+  tab.click("Forces")
+  wide = label_share(tab)
+  tab.resize(600, 740)
+  wait(100ms)
+  expect (label_share(tab) / wide).is_near(1.7, 0.05)
+}
+
+fn label_share(tab: BrowserTab) -> F64 {
+  tab.bounding_box(css(".weight text")).width / tab.bounding_box(css(".blackboard")).width
 }

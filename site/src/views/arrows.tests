@@ -1,0 +1,48 @@
+// labels.tests has the browser measure a few scenes, and these try many more on paper.
+import ../rules/film { Film }
+import ../rules/scene { Ladder, Room }
+
+// Half of a label's size in DejaVu Sans Bold, which is as wide as a system's typeface gets.
+fn half_size(arrow: Arrow, lettering: F64) -> Point {
+  vec2(0.696 * F64(arrow.label.size - 2) + 1.185, 1.4) * (125.0 * lettering / 2.0)
+}
+
+fn is_on_board(camera: Camera, at: Point, half: Point) -> Bool {
+  (low, high) =
+    ((at - half) * camera.scale + camera.shift, (at + half) * camera.scale + camera.shift)
+  -500.0 <= low.x and high.x <= 8500.0 and -4900.0 <= low.y and high.y <= 500.0
+}
+
+fn expect_readable(arrows: [Arrow], camera: Camera, lettering: F64) {
+  for i, arrow in arrows {
+    expect is_on_board(camera, arrow.tip, vec2(67.0, 67.0))
+    expect is_on_board(camera, arrow.label_at, half_size(arrow, lettering))
+    expect (arrow.label_at - arrow.tip).length() < 2000.0
+    for other in arrows[..i] {
+      room = (arrow.label_at - other.label_at).abs()
+        - half_size(arrow, lettering)
+        - half_size(other, lettering)
+      expect room.x > 0.0 or room.y > 0.0
+    }
+  }
+}
+
+test "any ladder's arrows can be read all through its fall, on any screen and in either view" (
+  ladder: Ladder,
+  room: Room,
+  is_kicked: Bool,
+  is_starry: Bool,
+  is_phone: Bool,
+) {
+  set_time_limit(120s)
+  camera = if is_starry { Camera.on_corner(ladder.side) } else { Camera {} }
+  lettering = if is_phone { 1.7 } else { 1.0 }
+  film = Film(ladder, room, is_kicked)
+  for i, frame in film.frames {
+    // A knock has the longest arrows and labels.
+    if i % 16 != 0 and frame.knocks.is_empty() and i != film.last_frame() { continue }
+    arrows = lay_out(Diagram(frame.motion), ladder.side, camera, lettering)
+    expect arrows[0].kind == :weight and (arrows[0].tip - arrows[0].tail).y.is_near(1100.0, 1e-6)
+    expect_readable(arrows, camera, lettering)
+  }
+}
