@@ -85,3 +85,10 @@ test "a ladder that stands like a tent keeps the friction that it needs" {
   expect tab.texts(css(".friction text")) == ["29 N", "29 N"]
   expect friction_arrows(tab) is [foot, top] and foot < 0.0 and top > 0.0
 }
+
+test "the floor's pushes add up to the weight, even when one is small beside it" {
+  ladder = Ladder { is_hinged: true, lean: 0, cans: Set.of([1, 2, 3, 4]), can_mass: 40 }
+  tab = open_scene(Room {}, [ladder])
+  watch(tab, "Let go")
+  expect labels(tab) == ["1687 N", "814 N", "844 N", "29 N"]
+}
