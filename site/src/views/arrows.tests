@@ -46,3 +46,26 @@ test "any ladder's arrows can be read all through its fall, on any screen and in
     expect_readable(arrows, camera, lettering)
   }
 }
+
+test "each force on a resting ladder has an arrow the right way, unless it rounds to nothing" (
+  ladder: Ladder,
+  room: Room,
+  is_kicked: Bool,
+) {
+  set_time_limit(120s)
+  film = Film(ladder, room, is_kicked)
+  diagram = Diagram(film.at(film.last_frame()).motion)
+  if diagram.posture == :moving { return }
+  arrows = lay_out(diagram, ladder.side, Camera {}, 1.0)
+  expect arrows.all(it => it.label != "0 N")
+  for touch in diagram.touches {
+    var drawn = vec2(0.0, 0.0)
+    for arrow in arrows.filter(it => it.touch == touch) {
+      way = sketch.measure(ladder.side, arrow.tip) - sketch.measure(ladder.side, arrow.tail)
+      newtons = arrow.label.cut(' ').0.to_float() else panic("a label starts with a number")
+      drawn += way.normalize_or_zero() * newtons
+    }
+
+    expect (drawn - touch.force()).max_abs_component() < 0.501
+  }
+}
