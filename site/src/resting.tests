@@ -88,7 +88,8 @@ test "a ladder that stands like a tent keeps the friction that it needs" {
 
 test "the floor's pushes add up to the weight, even when one is small beside it" {
   ladder = Ladder { is_hinged: true, lean: 0, cans: Set.of([1, 2, 3, 4]), can_mass: 40 }
-  tab = open_scene(Room {}, [ladder])
+  tab = open_scene(Room { floor: 10 }, [ladder])
   watch(tab, "Let go")
+  expect tab.is_visible("It comes to rest.")
   expect labels(tab) == ["1687 N", "814 N", "844 N", "29 N"]
 }

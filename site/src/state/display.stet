@@ -13,7 +13,9 @@ var shown = Set.of([Layer.guided, :free, :copies])
 // The board's lettering and chalk lines grow on a small screen, where the board itself shrinks.
 pub var lettering = lettering_for_screen()
 
-fn lettering_for_screen() -> F64 { if Window.matches_media("(width < 40rem)") { 1.7 } else { 1.0 } }
+fn lettering_for_screen() -> F64 {
+  if Window.matches_media("(width < 40rem)") { 1.7 } else { 1.0 }
+}
 
 task follow_screen {
   loop {

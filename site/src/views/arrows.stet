@@ -81,8 +81,17 @@ fn loads(diagram: Diagram) -> List<Load> {
 
 // An arrow that would leave the board is slid back onto it, so that it's still to scale.
 fn arrow_for(load: Load, diagram: Diagram, side: Side, board: Patch) -> Arrow? {
-  length = (load.newtons / diagram.weight * weight_length).clamp(-longest, longest)
-  if length.abs() < shortest { return none }
+  to_scale = load.newtons.abs() / diagram.weight * weight_length
+
+  // The labels of a resting ladder have to add up, so it only loses those that would say 0 N.
+  is_slight = if diagram.posture == :moving {
+    to_scale < shortest
+  } else {
+    load.newtons.abs() < 0.5
+  }
+
+  if is_slight { return none }
+  length = to_scale.clamp(shortest, longest) * load.newtons.sign()
   (from, to) = (spot(side, load.from), spot(side, load.from + load.way * length))
   tip = board.grown(-vec2(girth, girth)).nearest(to)
   Arrow {
