@@ -14,7 +14,17 @@ pub fn Force.size(self) -> F64 { @push.abs() + @sideways.abs() }
 pub type Grip = apart | holding | slipping
 
 // The most sideways force that a surface can give while it pushes this hard.
-pub fn friction_limit(roughness: Roughness, push: F64) -> F64 { F64(roughness) / 100.0 * push }
+pub fn friction_limit(roughness: Roughness, push: F64) -> F64 {
+  claim if 0.0 <= push <= strongest { is_full_friction(result, roughness, push) }
+
+  F64(roughness) / 100.0 * push
+}
+
+// Coulomb's law, written apart from the code so that one slip can't change both: full friction is
+// to the push as the roughness is to 100. The margin is for rounding.
+pub spec fn is_full_friction(newtons: F64, roughness: Roughness, push: F64) -> Bool {
+  (newtons * 100.0 - push * F64(roughness)).abs() <= push * 1e-12 + 1e-12
+}
 
 pub type Reaction {
   pub readonly roughness: Roughness,
@@ -82,6 +92,14 @@ pub fn respond(demand: Demand, roughness: Roughness) -> Reaction {
   if not (0.0 <= push <= strongest) { panic("no push can keep this contact") }
   limit = friction_limit(roughness, push)
   Reaction { roughness, grip: :slipping, push, sideways: if is_forward { limit } else { -limit } }
+}
+
+// What a Reaction claims of its friction, without relying on `friction_limit`.
+pub proof fn friction_obeys_coulomb(reaction: Reaction) {
+  spec friction = reaction.sideways.abs()
+  spec push = reaction.push
+  claim friction * 100.0 - push * F64(reaction.roughness) <= push * 1e-12 + 1e-12
+  claim if reaction.grip == :slipping { is_full_friction(friction, reaction.roughness, push) }
 }
 
 // Ice gives no sideways force at all.
