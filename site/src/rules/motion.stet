@@ -119,6 +119,7 @@ pub fn Motion.step(edit self) {
   load = @body.own_load(@place, turning) + @boot_load()
   free = @velocity + @body.acceleration(@place, load) * step_seconds
   velocity = @answer(edit constraints, free, has_knock)
+    else panic("no forces obey all of this ladder's contacts")
   for i, constraint in constraints {
     touches[i].reaction = constraint.reaction
     touches[i].slide = constraint.along.excess(velocity)
@@ -146,8 +147,8 @@ fn Motion.answer(
   edit constraints: List<Constraint>,
   free: Coordinates,
   has_knock: Bool,
-) -> Coordinates {
-  velocity = solver.solve(edit constraints, free)
+) -> Coordinates? {
+  velocity = try solver.solve(edit constraints, free)
   if not has_knock or @body.energy(@place, velocity) <= @body.energy(@place, free) {
     return velocity
   }

@@ -1,7 +1,7 @@
 // Finds the forces at all of a ladder's contacts together. It asks each contact in turn what it
 // would take to hold, given the others, until the answers stop changing.
 import ./body { Coordinates }
-import ./contact { Demand, Force, Reaction, respond }
+import ./contact { Demand, Force, Reaction, is_full_friction, respond }
 import ./modes
 
 // A round that changes less than this is the last. Forces get more room than speeds do, because two
@@ -14,6 +14,9 @@ const max_rounds = 300
 
 // The search's answer may be off by this many meters a second.
 const slack = 1e-9
+
+// No answer may be off by this many, which is a tenth of a millimeter in ten seconds.
+const creep = 1e-5
 
 // One of a contact's two directions.
 pub data Axis {
@@ -46,24 +49,62 @@ fn Constraint.demand(self, velocity: Coordinates) -> Demand {
   Demand { contact, hold: Force { push: contact - relief * sideways, sideways }, relief }
 }
 
-// Whether the joint moves as its reaction says that it does.
-fn Constraint.agrees_with(self, velocity: Coordinates) -> Bool {
+// Whether the joint moves as its reaction says that it does, to within this many meters a second.
+fn Constraint.agrees_with(self, velocity: Coordinates, margin: F64) -> Bool {
   (rising, sliding) = (@outward.excess(velocity), @along.excess(velocity))
   match @reaction.grip {
-    :apart => rising > -slack
-    :holding => rising.abs() < slack and sliding.abs() < slack
-    :slipping => rising.abs() < slack and sliding * @reaction.sideways.sign() < slack
+    :apart => rising > -margin
+    :holding => rising.abs() < margin and sliding.abs() < margin
+    :slipping => rising.abs() < margin
+      and (@reaction.sideways <= 0.0 or sliding < margin)
+      and (@reaction.sideways >= 0.0 or sliding > -margin)
+  }
+}
+
+// The law of friction, for a joint that moves along its surface at this speed. One that's held
+// doesn't slide. One that slides does so against all the friction that there is.
+pub spec fn obeys_friction(reaction: Reaction, slide: F64) -> Bool {
+  if reaction.grip == :apart or slide.abs() < 0.00001 { return true }
+  reaction.grip == :slipping
+    and is_full_friction(reaction.sideways.abs(), reaction.roughness, reaction.push)
+    and not (slide > 0.0 and reaction.sideways > 0.0)
+    and not (slide < 0.0 and reaction.sideways < 0.0)
+}
+
+// The law of pushing, for a joint that rises this much faster than it has to. It doesn't sink in,
+// and it gets no force as it leaves.
+pub spec fn obeys_pushing(reaction: Reaction, rise: F64) -> Bool {
+  rise > -0.00001 and (rise < 0.00001 or reaction.grip == :apart)
+}
+
+// Whether two lists differ only in their answers.
+pub spec fn are_same_contacts(a: [Constraint], b: [Constraint]) -> Bool {
+  a.size == b.size and every i in 0..a.size {
+    identical(a[i].outward, b[i].outward)
+      and identical(a[i].along, b[i].along)
+      and a[i].reaction.roughness == b[i].reaction.roughness
   }
 }
 
 // Takes the velocity that the body would have if it touched nothing, and returns the one that it
-// really gets. The constraints' reactions are the first guess, and are left as the answer.
-pub fn solve(edit constraints: List<Constraint>, free: Coordinates) -> Coordinates {
+// really gets. The constraints' reactions are the first guess, and are left as the answer. Relaxing
+// and the search only propose, and if neither finds a lawful answer there's none.
+pub fn solve(edit constraints: List<Constraint>, free: Coordinates) -> Coordinates? {
+  claim are_same_contacts(constraints, old constraints)
+  claim if result is some(velocity) { identical(velocity, velocity_under(constraints, free)) }
+  claim if result is some(velocity) {
+    every it in constraints {
+      obeys_friction(it.reaction, it.along.excess(velocity))
+        and obeys_pushing(it.reaction, it.outward.excess(velocity))
+    }
+  }
+
   if not relax(edit constraints, free) and search(constraints, free) is some(exact) {
     constraints = exact
   }
 
-  velocity_under(constraints, free)
+  velocity = velocity_under(constraints, free)
+  if constraints.all(it => it.agrees_with(velocity, creep)) { velocity } else { none }
 }
 
 fn velocity_under(constraints: [Constraint], free: Coordinates) -> Coordinates {
@@ -87,7 +128,8 @@ fn relax(edit constraints: List<Constraint>, free: Coordinates) -> Bool {
     }
 
     moved = velocity - start
-    if change < force_tolerance and moved.dot(moved).sqrt() < speed_tolerance { return true }
+    is_settled = change < force_tolerance and moved.dot(moved).sqrt() < speed_tolerance
+    if is_settled and constraints.all(it => it.agrees_with(velocity, creep)) { return true }
   }
 
   false
@@ -101,7 +143,7 @@ fn search(constraints: [Constraint], free: Coordinates) -> List<Constraint>? {
     if not forces.all(it => it.push >= 0.0 and it.size() < 1e9) { continue }
     trial = with_forces(constraints, forces, free)
     velocity = velocity_under(trial, free)
-    if trial.all(it => it.agrees_with(velocity)) { return trial }
+    if trial.all(it => it.agrees_with(velocity, slack)) { return trial }
   }
 
   none
