@@ -4,7 +4,7 @@ import ./body { Body, Coordinates, Lever }
 import ./contact { Reaction }
 import ./pose { Joint, Point, Pose }
 import ./scene { Ladder, Room, Roughness, Side, room_width }
-import ./solver { Axis, Constraint }
+import ./solver { Axis, Constraint, obeys_friction }
 
 pub const steps_per_second = 1200
 const step_seconds = 1.0 / F64(steps_per_second)
@@ -55,10 +55,26 @@ pub fn Touch.is_sliding(self) -> Bool {
   @reaction.grip == :slipping and @slide.abs() > slowest_slide
 }
 
+// A force comes from its own surface, and obeys the law of friction. If the joint slides at even a
+// hundredth of a millimeter a second, the page says that it slips.
+pub spec fn is_lawful(touch: Touch, room: Room, side: Side) -> Bool {
+  touch.reaction.roughness == own_roughness(touch.face, room, side)
+    and obeys_friction(touch.reaction, touch.slide)
+    and (if touch.slide.abs() >= 0.00001 { touch.is_sliding() })
+}
+
+spec fn own_roughness(face: Face, room: Room, side: Side) -> Roughness {
+  match (face, side) {
+    (:floor, _) => room.floor
+    (:wall, :left) | (:far_wall, :right) => room.left_wall
+    (:wall, :right) | (:far_wall, :left) => room.right_wall
+  }
+}
+
 pub type Motion {
   pub readonly body: Body,
-  room: Room,
-  side: Side,
+  pub readonly room: Room,
+  pub readonly side: Side,
   place: Coordinates,
   velocity: Coordinates = Coordinates {},
   // How the velocity changed in the latest step, unless that was by a knock.
@@ -67,9 +83,12 @@ pub type Motion {
   // Only the surfaces that pushed in the latest step are here.
   pub readonly touches: List<Touch> = [],
 }
+  claim every touch in @touches { is_lawful(touch, @room, @side) }
 
 // The ladder at the instant that the hand lets go, with the forces that it's about to feel.
 pub fn Motion.released(ladder: Ladder, room: Room) -> Motion {
+  claim result.room == room and result.side == ladder.side
+
   body = Body(ladder)
   still = Motion { body, room, side: ladder.side, place: body.held_place(ladder) }
   var trial = copy still
@@ -110,6 +129,8 @@ pub fn Motion.kick(edit self) { @boot_steps_left = boot_steps }
 pub fn Motion.is_being_kicked(self) -> Bool { @boot_steps_left > 0 }
 
 pub fn Motion.step(edit self) {
+  claim identical(@body, old @body) and @room == old @room and @side == old @side
+
   var touches = @approaches()
   has_knock = touches.any(touch => touch.knock > 0.0)
 
@@ -121,6 +142,12 @@ pub fn Motion.step(edit self) {
   velocity = @answer(edit constraints, free, has_knock)
     else panic("no forces obey all of this ladder's contacts")
   for i, constraint in constraints {
+    invariant touches.size == constraints.size
+    invariant every j, it in touches {
+      constraints[j].reaction.roughness == own_roughness(it.face, @room, @side)
+        and (if j < i and it.reaction.grip != :apart { is_lawful(it, @room, @side) })
+    }
+
     touches[i].reaction = constraint.reaction
     touches[i].slide = constraint.along.excess(velocity)
   }
@@ -148,6 +175,15 @@ fn Motion.answer(
   free: Coordinates,
   has_knock: Bool,
 ) -> Coordinates? {
+  claim constraints.size == old constraints.size
+  claim every i, it in constraints {
+    it.reaction.roughness == (old constraints)[i].reaction.roughness
+  }
+
+  claim if result is some(velocity) {
+    every it in constraints { obeys_friction(it.reaction, it.along.excess(velocity)) }
+  }
+
   velocity = try solver.solve(edit constraints, free)
   if not has_knock or @body.energy(@place, velocity) <= @body.energy(@place, free) {
     return velocity
@@ -161,6 +197,10 @@ fn Motion.answer(
 }
 
 fn Motion.approaches(self) -> List<Touch> {
+  claim every it in result {
+    it.reaction.roughness == own_roughness(it.face, @room, @side)
+  }
+
   var touches = List<Touch>()
   for joint in @body.joints() {
     lever = @body.lever(joint, @place, @velocity)
