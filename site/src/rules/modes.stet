@@ -8,6 +8,16 @@ type Mode = apart | slipping_back | slipping_on | holding
 
 pub fn guess_count(constraints: [Constraint]) -> Int { Mode.all.size.pow(constraints.size) }
 
+// The guess that the contacts which are marked true hold, and that the others are apart.
+pub fn guess_holding(holds: [Bool]) -> Int {
+  var guess = 0
+  for is_held in holds.reversed() {
+    guess = guess * Mode.all.size + Int(if is_held { Mode.holding } else { Mode.apart })
+  }
+
+  guess
+}
+
 // A guess is a number with one digit for each contact. It has no forces if they aren't unique.
 pub fn forces_for(guess: Int, constraints: [Constraint], free: Coordinates) -> List<Force>? {
   var equations = List<List<F64>>()
@@ -72,3 +82,4 @@ fn eliminate(take rows: List<List<F64>>) -> List<F64>? {
 
 expect eliminate([[0.0, 2.0, 6.0], [4.0, 1.0, 11.0]]) == some([2.0, 3.0])
 expect eliminate([[1.0, 2.0, 6.0], [2.0, 4.0, 11.0]]) is none
+expect guess_holding([true, false, true, false]) == 3 + 3 * 16

@@ -4,7 +4,7 @@ import ./body { Body, Coordinates, Lever }
 import ./contact { Reaction }
 import ./pose { Joint, Point, Pose }
 import ./scene { Ladder, Room, Roughness, Side, room_width }
-import ./solver { Axis, Constraint, obeys_friction }
+import ./solver { Axis, Constraint, obeys_friction, slowest_slide }
 
 pub const steps_per_second = 1200
 const step_seconds = 1.0 / F64(steps_per_second)
@@ -19,9 +19,6 @@ const nearby = 0.08
 
 // A joint that arrives slower than this settles, and doesn't knock or bounce.
 const softest_knock = 0.5
-
-// A speed below this is only the solver's rounding.
-const slowest_slide = 1e-7
 
 // The forces on a ladder that has just stopped have settled after this many steps.
 const settling_steps = 5
@@ -114,7 +111,7 @@ pub fn Motion.resting_touches(self) -> List<Touch>? {
 
 pub fn Motion.center(self) -> Point { vec2(@place.x, @place.y) }
 pub fn Motion.pose(self) -> Pose { @body.pose(@place) }
-pub fn Motion.is_still(self) -> Bool { @velocity.dot(@velocity).sqrt() < slowest_slide }
+pub fn Motion.is_still(self) -> Bool { solver.is_still(@velocity) }
 
 // The velocity belongs to the middle of the last step, so the place is taken there too.
 pub fn Motion.energy(self) -> F64 {
@@ -184,7 +181,7 @@ fn Motion.answer(
     every it in constraints { obeys_friction(it.reaction, it.along.excess(velocity)) }
   }
 
-  velocity = try solver.solve(edit constraints, free)
+  velocity = try solver.solve(edit constraints, free, was_still: @is_still())
   if not has_knock or @body.energy(@place, velocity) <= @body.energy(@place, free) {
     return velocity
   }

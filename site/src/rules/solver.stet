@@ -18,6 +18,11 @@ const slack = 1e-9
 // No answer may be off by this many, which is a tenth of a millimeter in ten seconds.
 const creep = 1e-5
 
+// A speed below this is only the solver's rounding.
+pub const slowest_slide = 1e-7
+
+pub fn is_still(velocity: Coordinates) -> Bool { velocity.dot(velocity).sqrt() < slowest_slide }
+
 // One of a contact's two directions.
 pub data Axis {
   // Its dot product with the body's velocity is the joint's speed this way.
@@ -89,7 +94,11 @@ pub spec fn are_same_contacts(a: [Constraint], b: [Constraint]) -> Bool {
 // Takes the velocity that the body would have if it touched nothing, and returns the one that it
 // really gets. The constraints' reactions are the first guess, and are left as the answer. Relaxing
 // and the search only propose, and if neither finds a lawful answer there's none.
-pub fn solve(edit constraints: List<Constraint>, free: Coordinates) -> Coordinates? {
+pub fn solve(
+  edit constraints: List<Constraint>,
+  free: Coordinates,
+  was_still: Bool = false,
+) -> Coordinates? {
   claim are_same_contacts(constraints, old constraints)
   claim if result is some(velocity) { identical(velocity, velocity_under(constraints, free)) }
   claim if result is some(velocity) {
@@ -103,6 +112,10 @@ pub fn solve(edit constraints: List<Constraint>, free: Coordinates) -> Coordinat
     constraints = exact
   }
 
+  // With friction, both falling and standing can be lawful. What's at rest then stays at rest.
+  starts_to_move = was_still and not is_still(velocity_under(constraints, free))
+  if starts_to_move and standing(constraints, free) is some(held) { constraints = held }
+
   velocity = velocity_under(constraints, free)
   if constraints.all(it => it.agrees_with(velocity, creep)) { velocity } else { none }
 }
@@ -115,6 +128,8 @@ fn velocity_under(constraints: [Constraint], free: Coordinates) -> Coordinates {
 
 // Asks each contact in turn, round after round. Returns whether the answers settled.
 fn relax(edit constraints: List<Constraint>, free: Coordinates) -> Bool {
+  claim are_same_contacts(constraints, old constraints)
+
   var velocity = velocity_under(constraints, free)
   for _ in 0..max_rounds {
     start = velocity
@@ -138,15 +153,32 @@ fn relax(edit constraints: List<Constraint>, free: Coordinates) -> Bool {
 // Rough contacts can overcorrect each other for ever, or creep when a ladder is nearly wedged. This
 // tries each guess at what they're doing, until the motion that follows agrees with it.
 fn search(constraints: [Constraint], free: Coordinates) -> List<Constraint>? {
+  claim if result is some(found) { are_same_contacts(found, constraints) }
+
   for guess in 0..modes.guess_count(constraints) {
-    forces = modes.forces_for(guess, constraints, free) else continue
-    if not forces.all(it => it.push >= 0.0 and it.size() < 1e9) { continue }
-    trial = with_forces(constraints, forces, free)
-    velocity = velocity_under(trial, free)
-    if trial.all(it => it.agrees_with(velocity, slack)) { return trial }
+    if try_guess(guess, constraints, free) is some(trial) { return trial }
   }
 
   none
+}
+
+// The answer in which every joint that's touching holds, if that's lawful and keeps the body still.
+fn standing(constraints: [Constraint], free: Coordinates) -> List<Constraint>? {
+  claim if result is some(found) { are_same_contacts(found, constraints) }
+
+  guess = modes.guess_holding(constraints.map(it => it.outward.target > -creep))
+  held = try try_guess(guess, constraints, free)
+  if is_still(velocity_under(held, free)) { held } else { none }
+}
+
+fn try_guess(guess: Int, constraints: [Constraint], free: Coordinates) -> List<Constraint>? {
+  claim if result is some(found) { are_same_contacts(found, constraints) }
+
+  forces = try modes.forces_for(guess, constraints, free)
+  if not forces.all(it => it.push >= 0.0 and it.size() < 1e9) { return none }
+  trial = with_forces(constraints, forces, free)
+  velocity = velocity_under(trial, free)
+  if trial.all(it => it.agrees_with(velocity, slack)) { trial } else { none }
 }
 
 // Each surface is asked for its proposed force, and for whatever more would stop its joint sliding.
