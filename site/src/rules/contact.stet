@@ -52,6 +52,21 @@ pub fn Reaction.bearing(weight: F64, roughness: Roughness) -> Reaction {
   Reaction { roughness, grip: :holding, push: weight, sideways: 0.0 }
 }
 
+// A surface that gives just this force, or none if that would take a pull or too much friction.
+pub fn Reaction.holding(force: Force, roughness: Roughness) -> Reaction? {
+  claim (result is not none) == can_give(force, roughness)
+  claim if result is some(it) { it.grip == :holding and it.roughness == roughness }
+  claim if result is some(it) { it.push == force.push and it.sideways == force.sideways }
+
+  if not (0.0 <= force.push <= strongest) { return none }
+  if not (force.sideways.abs() <= friction_limit(roughness, force.push)) { return none }
+  Reaction { roughness, grip: :holding, push: force.push, sideways: force.sideways }
+}
+
+spec fn can_give(force: Force, roughness: Roughness) -> Bool {
+  0.0 <= force.push <= strongest and force.sideways.abs() <= friction_limit(roughness, force.push)
+}
+
 pub fn Reaction.force(self) -> Force { Force { push: @push, sideways: @sideways } }
 
 // What it would take to keep one point of a ladder against a surface.
@@ -65,8 +80,7 @@ pub data Demand {
 }
 
 pub fn respond(demand: Demand, roughness: Roughness) -> Reaction {
-  spec can_hold = 0.0 <= demand.hold.push <= strongest
-    and demand.hold.sideways.abs() <= friction_limit(roughness, demand.hold.push)
+  spec can_hold = can_give(demand.hold, roughness)
   claim result.roughness == roughness
 
   // It lets go just when staying in contact would take no push, or a pull.
@@ -82,9 +96,7 @@ pub fn respond(demand: Demand, roughness: Roughness) -> Reaction {
 
   if not (demand.contact > 0.0) { return Reaction.apart(roughness) }
   hold = demand.hold
-  if 0.0 <= hold.push <= strongest and hold.sideways.abs() <= friction_limit(roughness, hold.push) {
-    return Reaction { roughness, grip: :holding, push: hold.push, sideways: hold.sideways }
-  }
+  if Reaction.holding(hold, roughness) is some(held) { return held }
 
   is_forward = hold.sideways > 0.0
   relief = friction_limit(roughness, if is_forward { demand.relief } else { -demand.relief })

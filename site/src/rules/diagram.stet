@@ -3,8 +3,8 @@
 // Statics lets the two ends of something that lies flat strain against each other by any amount,
 // and the solver keeps whatever strain it had when the ladder stopped. That moves nothing, but it
 // would mislead, so the forces on whatever lies flat and still are worked out afresh here.
-import ./contact { Demand, Force, Reaction, respond }
-import ./motion { Face, Motion, Touch }
+import ./contact { Force, Reaction }
+import ./motion { Face, Motion, Touch, is_lawful }
 import ./pose { Joint, Point, Pose }
 
 // A joint that's lower than this many meters is drawn on the floor.
@@ -29,6 +29,9 @@ pub fn Diagram.new(motion: Motion) -> Diagram {
   // One that's moving is shown with the forces that move it.
   claim if not motion.is_still() { identical(result.touches, motion.touches) }
 
+  // Every force that's shown obeys its own surface's friction.
+  claim every touch in result.touches { is_lawful(touch, motion.room, motion.side) }
+
   (posture, touches) = shown(motion)
   Diagram { posture, center: motion.center(), weight: motion.body.weight(), touches }
 }
@@ -47,9 +50,9 @@ fn shown(motion: Motion) -> (Posture, List<Touch>) {
   pose = motion.pose()
   if motion.is_still() and is_flat(pose) { return (:flat, flat_touches(motion)) }
   touches = motion.resting_touches() else return (:moving, motion.touches)
-  if motion.body.is_hinged and is_down(pose.knee) {
-    if is_down(pose.foot) { return (:resting, half_flat_touches(motion, touches, :foot)) }
-    if is_down(pose.top) { return (:resting, half_flat_touches(motion, touches, :top)) }
+  if motion.body.is_hinged and is_down(pose.knee) and (is_down(pose.foot) or is_down(pose.top)) {
+    end = if is_down(pose.foot) { Joint.foot } else { :top }
+    if half_flat_touches(motion, touches, end) is some(shared) { return (:resting, shared) }
   }
 
   (:resting, touches)
@@ -66,8 +69,9 @@ fn flat_touches(motion: Motion) -> List<Touch> {
 }
 
 // The half from the knee to `end` lies flat, and the other half keeps what its wall gives it. The
-// floor bears the rest, and shares out the sideways force in proportion to its two pushes.
-fn half_flat_touches(motion: Motion, touches: [Touch], end: Joint) -> List<Touch> {
+// floor bears the rest, and shares out the sideways force in proportion to its two pushes. If it
+// can't give those shares there's no answer, since anything less would leave the ladder unbalanced.
+fn half_flat_touches(motion: Motion, touches: [Touch], end: Joint) -> List<Touch>? {
   on_wall = touches.filter(touch => touch.joint != end and touch.joint != :knee)
   rest = Force {
     push: motion.body.weight() - on_wall.sum(touch => touch.force().y),
@@ -75,10 +79,10 @@ fn half_flat_touches(motion: Motion, touches: [Touch], end: Joint) -> List<Touch
   }
 
   at_end = rest * (motion.body.weight_at(end) / rest.push)
-  shares = [(end, at_end), (Joint.knee, rest - at_end)].map(((joint, hold)) => {
-    demand = Demand { contact: hold.push, hold, relief: 0.0 }
-    on_floor(motion, joint, respond(demand, motion.roughness(:floor)))
-  })
-
+  floor = motion.roughness(:floor)
+  shares: List<Touch> = [
+    on_floor(motion, end, try Reaction.holding(at_end, floor)),
+    on_floor(motion, :knee, try Reaction.holding(rest - at_end, floor)),
+  ]
   shares + on_wall
 }

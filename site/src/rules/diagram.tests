@@ -119,3 +119,12 @@ test "a ladder that leans by a hair isn't taken for a flat one" {
   expect diagram.posture == :resting and diagram.touch(:top, :floor) is none
   expect (diagram.touch(:foot, :floor)?.reaction.sideways else 0.0) < -30.0
 }
+
+test "a floor that can't give a flat half its share isn't shown giving less" {
+  // The upper half leans on the wall with 12 newtons, and the floor bears 118.
+  ladder = Ladder { is_hinged: true, lean: 600 }
+  fallen = Film(ladder, Room { floor: 20 }, false).at(9999).motion
+  touches = fallen.resting_touches() else panic("it has come to rest")
+  expect half_flat_touches(fallen, touches, :foot) is not none
+  expect half_flat_touches(Motion.released(ladder, Room { floor: 5 }), touches, :foot) is none
+}
