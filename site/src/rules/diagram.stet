@@ -6,6 +6,7 @@
 import ./contact { Force, Reaction }
 import ./motion { Face, Motion, Touch, is_lawful }
 import ./pose { Joint, Point, Pose }
+import ./solver { has_stopped, is_under_way }
 
 // A joint that's lower than this many meters is drawn on the floor.
 const floor_level = 0.0005
@@ -20,14 +21,36 @@ pub type Diagram {
   pub readonly touches: List<Touch>,
 }
 
+// Within half a millimeter of the floor. It's written apart from `is_flat`, so that one slip can't
+// change both the code and its claims.
+spec fn lies_flat(pose: Pose) -> Bool {
+  every point in [pose.foot, pose.knee, pose.top] { point.y < 0.0005 }
+}
+
 pub fn Diagram.new(motion: Motion) -> Diagram {
   // A ladder that lies flat and still gets no friction, and nothing from a wall.
-  claim if motion.is_still() and is_flat(motion.pose()) {
+  claim if has_stopped(motion.velocity) and lies_flat(motion.pose()) { result.posture == :flat }
+  claim if result.posture == :flat {
     every touch in result.touches { touch.face == :floor and touch.reaction.sideways == 0.0 }
   }
 
-  // One that's moving is shown with the forces that move it.
-  claim if not motion.is_still() { identical(result.touches, motion.touches) }
+  // The floor still bears it, once at each end and at any hinge.
+  claim if result.posture == :flat {
+    every touch in result.touches { touch.reaction.push == motion.body.weight_at(touch.joint) }
+  }
+
+  claim if result.posture == :flat {
+    every joint: Joint {
+      result.touches.count(it => it.joint == joint)
+        == if joint != :knee or motion.body.is_hinged { 1 } else { 0 }
+    }
+  }
+
+  // No other ladder loses its friction that way. One that's moving keeps the forces that move it.
+  claim if result.posture == :flat { lies_flat(motion.pose()) }
+  claim if is_under_way(motion.velocity) {
+    result.posture == :moving and identical(result.touches, motion.touches)
+  }
 
   // Every force that's shown obeys its own surface's friction.
   claim every touch in result.touches { is_lawful(touch, motion.room, motion.side) }

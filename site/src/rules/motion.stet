@@ -73,7 +73,7 @@ pub type Motion {
   pub readonly room: Room,
   pub readonly side: Side,
   place: Coordinates,
-  velocity: Coordinates = Coordinates {},
+  pub readonly velocity: Coordinates = Coordinates {},
   // How the velocity changed in the latest step, unless that was by a knock.
   trend: Coordinates = Coordinates {},
   boot_steps_left: Int = 0,

@@ -21,7 +21,22 @@ const creep = 1e-5
 // A speed below this is only the solver's rounding.
 pub const slowest_slide = 1e-7
 
-pub fn is_still(velocity: Coordinates) -> Bool { velocity.dot(velocity).sqrt() < slowest_slide }
+pub fn is_still(velocity: Coordinates) -> Bool {
+  claim if has_stopped(velocity) { result }
+  claim if is_under_way(velocity) { not result }
+
+  velocity.dot(velocity).sqrt() < slowest_slide
+}
+
+// The claims' own words for still and moving, in meters or radians a second. Between the two,
+// either answer will do.
+pub spec fn has_stopped(velocity: Coordinates) -> Bool {
+  every speed in [velocity.x, velocity.y, velocity.lower, velocity.upper] { speed.abs() <= 4e-8 }
+}
+
+pub spec fn is_under_way(velocity: Coordinates) -> Bool {
+  any speed in [velocity.x, velocity.y, velocity.lower, velocity.upper] { speed.abs() >= 2e-7 }
+}
 
 // One of a contact's two directions.
 pub data Axis {
