@@ -13,7 +13,21 @@ pub type Board { pub readonly scene: Scene, pub readonly fall: Frozen<Fall>? }
 
 // Whether two scenes differ only in their chalks, and in what the hand has done.
 fn is_same_apparatus(a: Scene, b: Scene) -> Bool {
+  claim result
+    == (a.room == b.room
+      and a.ladders.size == b.ladders.size
+      and every i, ladder in a.ladders { are_built_alike(ladder, b.ladders[i]) })
+
   a.room == b.room and a.ladders.map(build) == b.ladders.map(build)
+}
+
+spec fn are_built_alike(a: Ladder, b: Ladder) -> Bool {
+  a.side == b.side
+    and a.length == b.length
+    and a.is_hinged == b.is_hinged
+    and a.bend == b.bend
+    and a.cans == b.cans
+    and a.can_mass == b.can_mass
 }
 
 fn build(ladder: Ladder) -> Ladder { Ladder { ..ladder, lean: 0, sweep: none, chalks: Set() } }
@@ -34,6 +48,9 @@ pub fn Board.guide(edit self, index: Size, lean: Lean) {
   require index < @scene.ladders.size
   claim identical(@fall, old @fall)
   claim @scene.ladders.size == old @scene.ladders.size and @scene.ladders[index].lean == lean
+  claim every other, ladder in @scene.ladders {
+    other == index or identical(ladder, (old @scene).ladders[other])
+  }
 
   @scene.ladders[index].guide(lean)
 }
@@ -81,6 +98,23 @@ fn free_poses(fall: Frozen<Fall>?, index: Size, frame: Size) -> List<Pose> {
 
 pub data Trace { rung: Rung, points: List<Point> }
 
+// A point for each of the sweep's leans, in order, and none if the ladder hasn't been guided.
+spec fn follows_hand(trace: Trace, ladder: Ladder) -> Bool {
+  sweep = ladder.sweep else return trace.points.is_empty()
+  leans = ideal.samples(sweep)
+  trace.points.size == leans.size and every i, lean in leans {
+    identical(trace.points[i], ideal.pose_at(ladder, lean).at(trace.rung))
+  }
+}
+
+// A point for each frame of this ladder's own film, from its release up to and including `frame`.
+spec fn follows_fall(trace: Trace, fall: Frozen<Fall>?, index: Size, frame: Size) -> Bool {
+  recorded = fall else return trace.points.is_empty()
+  frames = recorded.flights[index].film.frames
+  trace.points.size == min(frame + 1, frames.size)
+    and every i, point in trace.points { identical(point, frames[i].pose.at(trace.rung)) }
+}
+
 pub fn Board.traces(self, index: Size, run: Run, frame: Size) -> List<Trace> {
   require index < @scene.ladders.size
 
@@ -93,6 +127,14 @@ pub fn Board.traces(self, index: Size, run: Run, frame: Size) -> List<Trace> {
   // A trace is the path of its own rung, in that run alone.
   claim every it in result {
     identical(it.points, @poses(index, run, frame).map(pose => pose.at(it.rung)))
+  }
+
+  // The same again, in words that don't rely on `poses`.
+  claim every it in result {
+    match run {
+      :guided => follows_hand(it, @scene.ladders[index])
+      :free => follows_fall(it, @fall, index, frame)
+    }
   }
 
   poses = @poses(index, run, frame)

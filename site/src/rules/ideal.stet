@@ -23,6 +23,16 @@ pub fn pose_at(ladder: Ladder, lean: Lean) -> Pose {
 
 // The leans at which to plot a sweep: both of its ends, and each whole degree between them.
 pub fn samples(sweep: Sweep) -> List<Lean> {
+  claim every lean: Lean {
+    result.has(lean)
+      == (lean == sweep.low
+        or lean == sweep.high
+        or (sweep.low < lean < sweep.high and lean % 10 == 0))
+  }
+
+  // They only rise, so no part of a curve is drawn twice.
+  claim every i in 1..result.size { result[i - 1] < result[i] }
+
   var leans = List<Lean>()
   for lean in sweep.low..=sweep.high {
     if lean % 10 == 0 or lean == sweep.low or lean == sweep.high { leans.push(lean) }

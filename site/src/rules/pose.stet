@@ -15,8 +15,26 @@ pub table Joint | rung: Rung {
 pub data Pose { foot: Point, knee: Point, top: Point }
 
 pub fn Pose.at(self, rung: Rung) -> Point {
+  // The rungs are evenly spaced along each half.
+  claim if is_in_reach(@foot) and is_in_reach(@knee) and is_in_reach(@top) {
+    if rung <= 5 {
+      is_along(result, @foot, @knee, rung)
+    } else {
+      is_along(result, @knee, @top, rung - 5)
+    }
+  }
+
   halves = F64(rung) / F64(middle_rung)
   if rung <= middle_rung { @foot.mix(@knee, halves) } else { @knee.mix(@top, halves - 1.0) }
+}
+
+spec fn is_in_reach(point: Point) -> Bool { point.x.abs() <= 100.0 and point.y.abs() <= 100.0 }
+
+// Whether a point is this many fifths of the way from one end to the other, to within a nanometer.
+spec fn is_along(point: Point, from: Point, to: Point, fifths: Rung) -> Bool {
+  (near, far) = (F64(5 - fifths) / 5.0, F64(fifths) / 5.0)
+  (point.x - from.x * near - to.x * far).abs() < 1e-9
+    and (point.y - from.y * near - to.y * far).abs() < 1e-9
 }
 
 // How far the joint that differs most is from its place in the other pose.

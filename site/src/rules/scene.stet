@@ -92,6 +92,12 @@ pub fn Ladder.guide(edit self, lean: Lean) {
     if (old self).has_swept(earlier) { @has_swept(earlier) }
   }
 
+  // The sweep reaches no further than the hand has been.
+  claim if @sweep is some(now) {
+    (now.low == lean or now.low == old @lean or now.low == (old @sweep)?.low)
+      and (now.high == lean or now.high == old @lean or now.high == (old @sweep)?.high)
+  }
+
   if lean == @lean { return }
   before = @sweep else Sweep { low: lean, high: lean }
   @sweep = Sweep {
