@@ -2,6 +2,7 @@
 // run as one Fall. Traces are worked out from those, so going over a curve again can't double it.
 import ./fall { Fall }
 import ./ideal
+import ./motion
 import ./pose { Point, Pose }
 import ./scene { Ladder, Lean, Rung, Scene, top_rung }
 
@@ -163,4 +164,16 @@ pub proof fn free_run_needs_only_the_fall(a: Board, b: Board, index: Size, frame
 pub proof fn guided_run_needs_only_the_scene(a: Board, b: Board, index: Size, frame: Size) {
   require identical(a.scene, b.scene), index < a.scene.ladders.size
   claim identical(a.poses(index, :guided, frame), b.poses(index, :guided, 0))
+}
+
+// Every force in the fall on the board obeys the friction that its surface has now.
+pub proof fn fall_obeys_the_room(board: Board, index: Size) {
+  require index < board.scene.ladders.size
+  claim if board.fall is some(fall) {
+    every frame in fall.flights[index].film.frames {
+      every touch in frame.motion.touches {
+        motion.is_lawful(touch, board.scene.room, board.scene.ladders[index].side)
+      }
+    }
+  }
 }

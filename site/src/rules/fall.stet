@@ -24,6 +24,8 @@ pub fn Flight.wall_pushes(self) -> List<F64> {
 // `scene` is how things stood when the ladders were let go.
 pub type Fall { pub readonly scene: Scene, pub readonly flights: List<Flight> }
   claim @flights.size == @scene.ladders.size
+  // Each ladder has its own film.
+  claim every i, it in @flights { it.film.is_of(@scene.ladders[i], @scene.room) }
 
 pub fn Fall.new(scene: Scene, is_kicked: Bool) -> Fall {
   claim identical(result.scene, scene)

@@ -1,4 +1,5 @@
 // One ladder's free run, recorded ahead of time so that it can be played, slowed and wound back.
+import ./body { Body }
 import ./motion { Motion, Touch, steps_per_second }
 import ./pose { Pose }
 import ./scene { Ladder, Room }
@@ -23,6 +24,14 @@ pub data Frame {
   push_height: F64? = none,
 }
 
+// Whether a frame draws its own motion, and that's of the same ladder and room as the other's.
+pub spec fn Frame.goes_with(self, other: Motion) -> Bool {
+  identical(@pose, @motion.pose())
+    and identical(@motion.body, other.body)
+    and @motion.room == other.room
+    and @motion.side == other.side
+}
+
 // The ladder as it's held, with the forces that it would feel if it were let go.
 pub fn Frame.first(ladder: Ladder, room: Room) -> Frame {
   motion = Motion.released(ladder, room)
@@ -31,6 +40,8 @@ pub fn Frame.first(ladder: Ladder, room: Room) -> Frame {
 }
 
 fn Frame.next(self, is_kicked: Bool) -> Frame {
+  claim result.goes_with(@motion) and result.is_kicked == is_kicked
+
   var next = Frame { ..self, is_kicked, knocks: [], push_height: none }
   if is_kicked { next.motion.kick() }
   for _ in 0..steps_per_second / frames_per_second {
@@ -45,13 +56,30 @@ fn Frame.next(self, is_kicked: Bool) -> Frame {
 
 pub type Film { pub readonly frames: List<Frame> }
   claim @frames.size >= 1
+  claim every frame in @frames { frame.goes_with(@frames[0].motion) }
+
+// Whether it starts with this ladder, as it was held in this room.
+pub spec fn Film.is_of(self, ladder: Ladder, room: Room) -> Bool {
+  start = @frames[0].motion
+  identical(start.body, Body(ladder))
+    and start.room == room
+    and start.side == ladder.side
+    and identical(start.pose(), start.body.pose(start.body.held_place(ladder)))
+}
 
 pub fn Film.new(ladder: Ladder, room: Room, is_kicked: Bool) -> Film {
+  claim result.is_of(ladder, room)
+
   Film { frames: recorded([Frame.first(ladder, room)], is_kicked) }
 }
 
 // The same run as far as this frame, and then another kick.
 pub fn Film.kicked_at(self, frame: Size) -> Film {
+  claim result.frames.size > frame + 1 and result.frames[frame + 1].is_kicked
+  claim every i in 0..=frame {
+    identical(result.frames[i], @frames[min(i, @frames.size - 1)])
+  }
+
   var frames = List<Frame>()
   for i in 0..=frame { frames.push(@at(i)) }
 
@@ -60,7 +88,10 @@ pub fn Film.kicked_at(self, frame: Size) -> Film {
 
 fn recorded(take frames: List<Frame>, is_kicked: Bool) -> List<Frame> {
   require frames.size >= 1
-  claim result.size >= 1
+  proved require every frame in frames { frame.goes_with(frames[0].motion) }
+  claim result.size > old frames.size and result[old frames.size].is_kicked == is_kicked
+  claim every i, frame in old frames { identical(result[i], frame) }
+  claim every frame in result { frame.goes_with(result[0].motion) }
 
   var still_for = 0
   for i in 0..longest_seconds * frames_per_second {

@@ -84,7 +84,7 @@ pub type Motion {
 
 // The ladder at the instant that the hand lets go, with the forces that it's about to feel.
 pub fn Motion.released(ladder: Ladder, room: Room) -> Motion {
-  claim result.room == room and result.side == ladder.side
+  claim identical(result.body, Body(ladder)) and result.room == room and result.side == ladder.side
 
   body = Body(ladder)
   still = Motion { body, room, side: ladder.side, place: body.held_place(ladder) }
