@@ -1,0 +1,99 @@
+// These compare whole falls with the separate calculation in model.tests, at a finer step.
+import ./film { Film, seconds }
+import ./model { Course, Landing }
+import ./scene { Ladder, Room, Roughness, Rung, Side }
+import ./story
+
+// What the page draws and tells of a fall, in the model's terms.
+fn course_of(film: Film) -> Course {
+  var found = Course { shapes: film.frames.map(it => [it.pose.foot, it.pose.knee, it.pose.top]) }
+  for beat in story.beats(film) {
+    if beat.event is :landed(speed) {
+      found.landing = Landing { seconds: seconds(beat.frame), speed }
+    }
+
+    if beat.event is :parted(parting) and found.parting is none { found.parting = parting.height }
+  }
+
+  found
+}
+
+// The furthest that a joint gets from its place in the other course, before this frame.
+fn greatest_gap(a: Course, b: Course, end: Size) -> F64 {
+  var greatest = 0.0
+  for frame in 0..end {
+    for joint in 0..3 {
+      greatest = max(greatest, (a.shapes[frame][joint] - b.shapes[frame][joint]).length())
+    }
+  }
+
+  greatest
+}
+
+// The frame in which it lands, or its last.
+fn landing_frame(course: Course) -> Size {
+  landing = course.landing else return course.shapes.size - 1
+  (landing.seconds * 240.0).round().to_int_clamped(0, course.shapes.size - 1)
+}
+
+// It has to come down as the model does, to within a centimeter and about a frame.
+fn expect_same_descent(ladder: Ladder, room: Room, is_kicked: Bool) {
+  drawn = course_of(Film(ladder, room, is_kicked))
+  worked = model.course(ladder, room, is_kicked, landing_frame(drawn) + 2, 4800)
+  expect greatest_gap(drawn, worked, landing_frame(drawn)) < 0.01
+  expect drawn.landing is some(a)
+    and worked.landing is some(b)
+    and a.seconds.is_near(b.seconds, 0.005)
+    and a.speed.is_near(b.speed, 0.05)
+  expect drawn.parting is some(a) and worked.parting is some(b) and a.is_near(b, 0.01)
+}
+
+fn some_cans() -> Set<Rung> { each(Set<Rung>(), Set.of([8]), Set.of([1, 6])) }
+
+test "a plain ladder comes down against friction as the model does" {
+  ladder = Ladder { length: 380, lean: 550, cans: some_cans(), can_mass: 15 }
+  room = Room { left_wall: each(0, 25, 60), floor: each(5, 15) }
+  expect_same_descent(ladder, room, each(false, true))
+}
+
+test "so does a hinged one, on ice or with friction" {
+  ladder = Ladder { is_hinged: true, bend: each(20, 50), lean: 550, cans: some_cans() }
+  (wall, floor) = each((0, 0), (30, 0), (0, 10), (15, 12))
+  expect_same_descent(ladder, Room { left_wall: wall, floor }, each(false, true))
+}
+
+test "so does one that buckles while its foot holds, on either side of the room" {
+  ladder = Ladder { side: each(Side.left, :right), is_hinged: true, bend: 60, lean: 500 }
+  expect_same_descent(ladder, Room { left_wall: 0, floor: 90, right_wall: 3 }, false)
+}
+
+test "any plain ladder that's let go follows the model, until it lands" (
+  given: Ladder,
+  room: Room,
+) {
+  set_time_limit(120s)
+  ladder = Ladder { ..given, is_hinged: false }
+  drawn = course_of(Film(ladder, room, false))
+  end = min(landing_frame(drawn), 480)
+  expect greatest_gap(drawn, model.course(ladder, room, false, end, 4800), end) < 0.01
+}
+
+// How far a kicked ladder ever gets from the model's, from the kick until it's at rest.
+fn gap_to_the_end(ladder: Ladder, floor: Roughness) -> F64 {
+  room = Room { left_wall: 10, floor, right_wall: 30 }
+  drawn = course_of(Film(ladder, room, true))
+  if drawn.landing is none { panic("this ladder was meant to fall") }
+  greatest_gap(drawn, model.course(ladder, room, true, drawn.shapes.size, 19200), drawn.shapes.size)
+}
+
+test "a ladder bounces and slides to rest within two centimeters of the model's" {
+  plain = Ladder { lean: 500, cans: some_cans() }
+  expect gap_to_the_end(plain, 3) < 0.02 and gap_to_the_end(plain, 15) < 0.02
+}
+
+test "so does a hinged one, unless a heavy upper half flails and magnifies the step's error" {
+  (hinged, floor) = (Ladder { is_hinged: true, lean: 500 }, each(3, 15))
+  expect gap_to_the_end(hinged, floor) < 0.02
+  expect gap_to_the_end(Ladder { ..hinged, cans: Set.of([1, 6]) }, floor) < 0.02
+  expect gap_to_the_end(Ladder { ..hinged, cans: Set.of([8]) }, floor) < 0.2
+}
