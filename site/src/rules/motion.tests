@@ -221,3 +221,29 @@ test "a folded ladder that leans on its hinge has no flat half to share with" {
   diagram = kneeling(2.0.sqrt(), -135.0, 45.0)
   expect diagram.touches.size == 3 and is_shown(diagram, :knee, :floor, -58.86, 117.72)
 }
+
+// The top of a flat ladder's first bounce, when it's dropped from this many meters.
+fn bounce_height(drop: F64) -> F64 {
+  var motion = Motion.released(Ladder { is_hinged: each(false, true) }, Room { floor: 30 })
+  motion.place = Coordinates { x: 4.0, y: drop }
+  motion.step()
+  while motion.touches.is_empty() { motion.step() }
+
+  var highest = 0.0
+  for _ in 0..steps_per_second {
+    motion.step()
+    highest = max(highest, motion.center().y)
+  }
+
+  highest
+}
+
+test "a ladder that's dropped flat from two meters bounces to 0.35 squared of that" {
+  // It may turn round as much as one step's travel above the floor, which is five millimeters.
+  expect bounce_height(2.0).is_near(0.245 + 0.002, 0.004)
+}
+
+test "one that arrives at under half a meter a second just settles" {
+  // These drops arrive at 0.48 and 0.52 meters a second.
+  expect bounce_height(0.0118) < 1e-9 and bounce_height(0.0138) > 0.001
+}
