@@ -52,8 +52,9 @@ pub fn Diagram.new(motion: Motion) -> Diagram {
     result.posture == :moving and identical(result.touches, motion.touches)
   }
 
-  // Every force that's shown obeys its own surface's friction.
+  // Every force that's shown obeys its own surface's friction, and nothing at rest is said to slip.
   claim every touch in result.touches { is_lawful(touch, motion.room, motion.side) }
+  claim result.posture == :moving or every touch in result.touches { not touch.is_sliding() }
 
   (posture, touches) = shown(motion)
   Diagram { posture, center: motion.center(), weight: motion.body.weight(), touches }

@@ -128,3 +128,8 @@ test "a floor that can't give a flat half its share isn't shown giving less" {
   expect half_flat_touches(fallen, touches, :foot) is not none
   expect half_flat_touches(Motion.released(ladder, Room { floor: 5 }), touches, :foot) is none
 }
+
+test "a joint isn't shown slipping on a ladder that has come to rest, by rounding" {
+  ladder = Ladder { length: 445, is_hinged: true, bend: 66, lean: 56 }
+  expect_statics_at_rest(ladder, Room { floor: 90 }, Film(ladder, Room { floor: 90 }, false))
+}

@@ -106,7 +106,10 @@ pub fn Motion.resting_touches(self) -> List<Touch>? {
   if not @is_still() { return none }
   var trial = Motion { ..self, boot_steps_left: 0 }
   for _ in 0..settling_steps { trial.step() }
-  if trial.is_still() { trial.touches } else { none }
+  if not trial.is_still() { return none }
+
+  // A joint that's far from the center magnifies the rounding, which mustn't pass for a slip.
+  trial.touches.map(touch => Touch { ..touch, slide: 0.0 })
 }
 
 pub fn Motion.center(self) -> Point { vec2(@place.x, @place.y) }
