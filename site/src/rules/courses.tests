@@ -1,7 +1,8 @@
 // These compare whole falls with the separate calculation in model.tests, at a finer step.
+import random
 import ./film { Film, seconds }
 import ./model { Course, Landing }
-import ./scene { Ladder, Room, Roughness, Rung, Side }
+import ./scene { Ladder, Lean, Room, Roughness, Rung, Side }
 import ./story
 
 // What the page draws and tells of a fall, in the model's terms.
@@ -96,4 +97,71 @@ test "so does a hinged one, unless a heavy upper half flails and magnifies the s
   expect gap_to_the_end(hinged, floor) < 0.02
   expect gap_to_the_end(Ladder { ..hinged, cans: Set.of([1, 6]) }, floor) < 0.02
   expect gap_to_the_end(Ladder { ..hinged, cans: Set.of([8]) }, floor) < 0.2
+}
+
+// The rest measure how much the answers owe to the step, against one that's sixteen times finer.
+
+// The page's course and the model's, to a second after the page's ladder lands or stops.
+fn both_courses(ladder: Ladder, room: Room, is_kicked: Bool) -> (Course, Course) {
+  drawn = course_of(Film(ladder, room, is_kicked))
+  (drawn, model.course(ladder, room, is_kicked, landing_frame(drawn) + 240, 19200))
+}
+
+fn lands_at(course: Course, time: F64, margin: F64) -> Bool {
+  course.landing is some(landing) and landing.seconds.is_near(time, margin)
+}
+
+// The floor all but stops this ladder after the kick, so the smallest change delays it a lot.
+fn nearly_saved(lean: Lean) -> (Course, Course) {
+  both_courses(Ladder { length: 309, lean }, Room { left_wall: 10, floor: 60 }, true)
+}
+
+test "a ladder that's nearly saved lands late, but by less than a tenth of a degree would make it" {
+  (drawn, worked) = nearly_saved(704)
+  expect lands_at(drawn, 1.89, 0.005) and lands_at(worked, 1.80, 0.005)
+  expect nearly_saved(705).1.landing is some(steeper) and steeper.seconds > 1.89
+}
+
+test "the step moves the lean at which that ladder is saved by a tenth of a degree" {
+  lean = each(705, 706, 707)
+  (ladder, room) = (Ladder { length: 309, lean }, Room { left_wall: 10, floor: 60 })
+  expect (course_of(Film(ladder, room, true)).landing is none) == (lean >= 706)
+  expect (model.course(ladder, room, true, 1200, 19200).landing is none) == (lean >= 707)
+}
+
+// Of the falls that land in either course, how many agree, in three ways.
+data Survey { landings: Int = 0, on_time: Int = 0, at_speed: Int = 0, parted_alike: Int = 0 }
+
+fn survey(count: Int) -> Survey {
+  var found = Survey {}
+  for i in 0..count {
+    var rng = random.stream(1200, i)
+    ladder = Ladder {
+      length: rng.between(250, 450),
+      is_hinged: rng.chance(0.5),
+      bend: rng.between(10, 90),
+      lean: rng.between(0, 900),
+      cans: Set.of(List.filled_by(rng.below(3), _ => Rung(rng.below(11)))),
+      can_mass: rng.between(2, 40),
+    }
+
+    room = Room { left_wall: rng.below(91), floor: rng.below(91), right_wall: rng.below(91) }
+    (drawn, worked) = both_courses(ladder, room, rng.chance(0.5))
+    if drawn.landing is none and worked.landing is none { continue }
+
+    found.landings += 1
+    if (drawn.parting else 0.0).is_near(worked.parting else 0.0, 0.01) { found.parted_alike += 1 }
+    (some(a), some(b)) = (drawn.landing, worked.landing) else continue
+    if a.seconds.is_near(b.seconds, 0.01) { found.on_time += 1 }
+    if a.speed.is_near(b.speed, 0.1) { found.at_speed += 1 }
+  }
+
+  found
+}
+
+test "nineteen falls in twenty are told to 0.01 s, 0.1 m/s and a centimeter" {
+  set_time_limit(120s)
+  Survey { landings, on_time, at_speed, parted_alike } = survey(200)
+  expect landings > 140
+  for alike in [on_time, at_speed, parted_alike] { expect alike * 20 >= landings * 19 }
 }
