@@ -61,11 +61,18 @@ pub fn Board.let_go(edit self, is_kicked: Bool) {
   claim identical(@scene, old @scene)
   claim @fall is some(fall) and identical(fall.scene, @scene)
 
+  // A kick goes to every ladder.
+  claim @fall is some(fall) and every it in fall.flights { it.film.starts_with_kick() == is_kicked }
+
   @fall = Frozen.of(Fall(@scene, is_kicked))
 }
 
 pub fn Board.kick_again(edit self, frame: Size) {
   claim identical(@scene, old @scene)
+  claim if (old @fall) is some(before) {
+    @fall is some(after)
+      and every i, it in before.flights { after.flights[i].film.adds_kick_to(it.film, frame) }
+  }
 
   if @fall is some(fall) { @fall = Frozen.of(fall.kicked_at(frame)) }
 }

@@ -67,8 +67,17 @@ pub spec fn Film.is_of(self, ladder: Ladder, room: Room) -> Bool {
     and identical(start.pose(), start.body.pose(start.body.held_place(ladder)))
 }
 
+pub spec fn Film.starts_with_kick(self) -> Bool { @frames.size > 1 and @frames[1].is_kicked }
+
+// Whether it keeps all of the other film up to this frame, and is kicked in the next.
+pub spec fn Film.adds_kick_to(self, other: Film, frame: Size) -> Bool {
+  @frames.size > frame + 1 and @frames[frame + 1].is_kicked and every i in 0..=frame {
+    identical(@frames[i], other.frames[min(i, other.frames.size - 1)])
+  }
+}
+
 pub fn Film.new(ladder: Ladder, room: Room, is_kicked: Bool) -> Film {
-  claim result.is_of(ladder, room)
+  claim result.is_of(ladder, room) and result.starts_with_kick() == is_kicked
 
   Film { frames: recorded([Frame.first(ladder, room)], is_kicked) }
 }

@@ -31,3 +31,17 @@ test "however a film is cut into stretches, each knock is in just one" {
   cut = all[0].0 - each(0, 1)
   expect film.knocks(-1, cut) + film.knocks(cut, 9999) == all
 }
+
+test "the ten seconds start again at each kick" {
+  // The kick comes late in a slow glide, and sends it on to the far wall.
+  film = Film(Ladder { lean: 30 }, Room {}, false).kicked_at(2300)
+  expect film.last_frame() > 2400 and film.at(9999).motion.is_still()
+}
+
+test "a kick that moves nothing is still recorded to its end" {
+  // The first kick closes the last gap to the far wall.
+  film = Film(Ladder { lean: 600 }, Room {}, false).kicked_at(1200)
+  again = film.kicked_at(film.last_frame())
+  expect again.frames[film.last_frame()..].all(it => it.motion.is_still())
+  expect again.last_frame() - film.last_frame() >= 60 + resting_frames - 1
+}
