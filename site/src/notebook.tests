@@ -1,5 +1,6 @@
 import test_tabs { css, wait }
 import ./helpers { open_scene, points }
+import ./rules/film { Film }
 import ./rules/scene { Ladder, Room }
 
 with test_tabs
@@ -54,4 +55,16 @@ test "two ladders each have their own chart and parting, and the clock runs unti
   // It's three quarters as heavy as the ladder whose push peaks at 28 newtons.
   tab.click("Ladder B")
   expect tab.texts(css(".wall text"))[0] == "21 N"
+}
+
+test "the foot's card doesn't borrow another joint's forces while the foot is in the air" {
+  (ladder, room) = (Ladder { is_hinged: true, lean: 600 }, Room {})
+  frame = Film(ladder, room, true).frames.find_where(it => {
+    it.pose.foot.y > 0.01 and it.motion.touches.any(touch => touch.face == :floor)
+  }) else panic("the foot was meant to bounce")
+
+  tab = open_scene(room, [ladder])
+  tab.click("Kick")
+  tab.type("Time", "{frame}")
+  expect tab.is_visible("The foot is off the floor.") and tab.count(css(".foot dd")) == 0
 }
