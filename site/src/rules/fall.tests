@@ -27,3 +27,10 @@ test "there's a leaner to kick again while any ladder is still on its wall" {
   expect fall_of([shallow, steep], false).has_leaner(2400)
   expect fall_of([shallow], false).has_leaner(0) and not fall_of([shallow], false).has_leaner(2400)
 }
+
+test "a top that settles back on its wall doesn't flatten the rest of the wall's chart" {
+  // The ladder weighs 132 newtons.
+  scene = Scene { room: Room { floor: 60 }, ladders: [Ladder { length: 450, lean: 485 }] }
+  peak = Fall(scene, true).flights[0].wall_pushes().max() else 0.0
+  expect 30.0 < peak < 132.0
+}
