@@ -1,3 +1,4 @@
+import ./motion { Motion, steps_per_second }
 import ./scene { Ladder, Room }
 
 // On this floor the steep ladder stands, even after a kick, and the other one slips.
@@ -33,4 +34,40 @@ test "a top that settles back on its wall doesn't flatten the rest of the wall's
   scene = Scene { room: Room { floor: 60 }, ladders: [Ladder { length: 450, lean: 485 }] }
   peak = Fall(scene, true).flights[0].wall_pushes().max() else 0.0
   expect 30.0 < peak < 132.0
+}
+
+// Each point stands for a frame, so it can't show much more than the wall gave on average in that
+// frame. And where the push hardly changed, the point has to show it.
+fn expect_fair_chart(ladder: Ladder, room: Room, is_kicked: Bool) {
+  plotted = Fall(Scene { room, ladders: [ladder] }, is_kicked).flights[0].wall_pushes()
+  var moving = Motion.released(ladder, room)
+  margin = 0.02 * moving.body.weight()
+  if is_kicked { moving.kick() }
+  for point in plotted[1..] {
+    var pushes = List<F64>()
+    for _ in 0..steps_per_second / film.frames_per_second {
+      moving.step()
+      pushes.push(moving.touch(:top, :wall)?.reaction.push else 0.0)
+    }
+
+    average = pushes.sum() / F64(pushes.size)
+    expect point < 1.25 * average + margin
+    if moving.pose().top.y > 0.001 and pushes.all(it => it.is_near(average, margin)) {
+      expect point.is_near(average, 2.0 * margin)
+    }
+  }
+}
+
+test "the wall's chart shows each push that lasts, and no more push than the wall gave" (
+  ladder: Ladder,
+  room: Room,
+  is_kicked: Bool,
+) {
+  set_time_limit(120s)
+  expect_fair_chart(ladder, room, is_kicked)
+}
+
+test "so does the chart of a ladder that a rough floor rocks off its wall and back" {
+  ladder = Ladder { lean: each(450, 550, 650, 750), cans: Set.of([each(2, 7)]), can_mass: 30 }
+  expect_fair_chart(ladder, Room { left_wall: each(0, 60), floor: each(60, 90) }, true)
 }
