@@ -10,15 +10,10 @@ fn flight(take film: Film) -> Flight {
   Flight { film, beats }
 }
 
-// The wall's push on the top in each frame, until the ladder lands. A knock is too brief to have a
-// force that's worth plotting, and counts as none.
+// The wall's steady push on the top in each frame, until the ladder lands.
 pub fn Flight.wall_pushes(self) -> List<F64> {
   end = @beats.first_where(it => it.event is :landed(_))?.frame else @film.last_frame()
-  @film.frames[..end + 1].map(it => if it.knocks.is_empty() {
-    it.motion.touch(:top, :wall)?.reaction.push else 0.0
-  } else {
-    0.0
-  })
+  @film.frames[..end + 1].map(it => it.steady_push)
 }
 
 // `scene` is how things stood when the ladders were let go.

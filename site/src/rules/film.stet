@@ -22,6 +22,9 @@ pub data Frame {
   knocks: List<Touch> = [],
   // How high the top was when its wall last pushed it, if it did. The pose is too coarse for that.
   push_height: F64? = none,
+  // The push that the wall kept up on the top all through the frame. Any jolt, however soft, is
+  // over in a step or two, and its force says more about the step than about the ladder.
+  steady_push: F64,
 }
 
 // Whether a frame draws its own motion, and that's of the same ladder and room as the other's.
@@ -36,18 +39,21 @@ pub spec fn Frame.goes_with(self, other: Motion) -> Bool {
 pub fn Frame.first(ladder: Ladder, room: Room) -> Frame {
   motion = Motion.released(ladder, room)
   pose = motion.pose()
-  Frame { motion, pose, push_height: pose.top.y }
+  Frame { motion, pose, push_height: pose.top.y, steady_push: wall_push(motion) }
 }
+
+fn wall_push(motion: Motion) -> F64 { motion.touch(:top, :wall)?.reaction.push else 0.0 }
 
 fn Frame.next(self, is_kicked: Bool) -> Frame {
   claim result.goes_with(@motion) and result.is_kicked == is_kicked
 
-  var next = Frame { ..self, is_kicked, knocks: [], push_height: none }
+  var next = Frame { ..self, is_kicked, knocks: [], push_height: none, steady_push: F64.infinity() }
   if is_kicked { next.motion.kick() }
   for _ in 0..steps_per_second / frames_per_second {
     next.motion.step()
     next.knocks.append(next.motion.touches.filter(touch => touch.knock > 0.0))
     if next.motion.touch(:top, :wall) is some(touch) { next.push_height = touch.point.y }
+    next.steady_push = min(next.steady_push, wall_push(next.motion))
   }
 
   next.pose = next.motion.pose()
