@@ -68,3 +68,9 @@ test "the foot's card doesn't borrow another joint's forces while the foot is in
   tab.type("Time", "{frame}")
   expect tab.is_visible("The foot is off the floor.") and tab.count(css(".foot dd")) == 0
 }
+
+test "a wall that never pushes isn't said to" {
+  tab = open_scene(Room {}, [Ladder { lean: 900 }])
+  tab.click("Let go")
+  expect tab.attribute(css(".wall svg"), "aria-label") == "The wall's push, which peaks at 0 N"
+}

@@ -71,3 +71,10 @@ test "so does the chart of a ladder that a rough floor rocks off its wall and ba
   ladder = Ladder { lean: each(450, 550, 650, 750), cans: Set.of([each(2, 7)]), can_mass: 30 }
   expect_fair_chart(ladder, Room { left_wall: each(0, 60), floor: each(60, 90) }, true)
 }
+
+test "the chart shows no push from the wall on a ladder that has sunk gently flat" {
+  ladder = Ladder { length: 441, lean: 1 }
+  scene = Scene { room: Room { left_wall: 90, floor: 58 }, ladders: [ladder] }
+  flight = Fall(scene, false).flights[0]
+  expect flight.film.at(9999).pose.top.y < 1e-6 and flight.wall_pushes().last() == 0.0
+}
