@@ -1,3 +1,4 @@
+import ./diagram { Diagram }
 import ./motion { Motion, steps_per_second }
 import ./scene { Ladder, Room }
 
@@ -77,4 +78,18 @@ test "the chart shows no push from the wall on a ladder that has sunk gently fla
   scene = Scene { room: Room { left_wall: 90, floor: 58 }, ladders: [ladder] }
   flight = Fall(scene, false).flights[0]
   expect flight.film.at(9999).pose.top.y < 1e-6 and flight.wall_pushes().last() == 0.0
+}
+
+test "the chart of a ladder at rest agrees with its arrows" (given: Ladder, room: Room) {
+  set_time_limit(120s)
+
+  // The chart ends at a landing, so only a ladder that stands or starts low is charted at rest.
+  ladder = Ladder { ..given, lean: each(given.lean, 0, 1, 10) }
+  flight = Fall(Scene { room, ladders: [ladder] }, false).flights[0]
+  for frame, point in flight.wall_pushes() {
+    shown = Diagram(flight.film.at(frame).motion)
+    if shown.posture != :moving {
+      expect point.is_near(shown.touch(:top, :wall)?.reaction.push else 0.0, 0.5)
+    }
+  }
 }
