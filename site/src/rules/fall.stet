@@ -1,19 +1,25 @@
 // A free run of every ladder in a scene, on one clock.
-import ./film { Film }
+import ./diagram { Diagram }
+import ./film { Film, Frame }
 import ./scene { Scene }
 import ./story { Beat }
 
-pub data Flight { film: Film, beats: List<Beat> }
+// `wall_pushes` has the wall's push on the top in each frame, until the ladder lands.
+pub data Flight { film: Film, beats: List<Beat>, wall_pushes: List<F64> }
 
 fn flight(take film: Film) -> Flight {
+  claim identical(result.film, old film)
+
   beats = story.beats(film)
-  Flight { film, beats }
+  end = beats.first_where(it => it.event is :landed(_))?.frame else film.last_frame()
+  wall_pushes = film.frames[..end + 1].map(wall_push)
+  Flight { film, beats, wall_pushes }
 }
 
-// The wall's steady push on the top in each frame, until the ladder lands.
-pub fn Flight.wall_pushes(self) -> List<F64> {
-  end = @beats.first_where(it => it.event is :landed(_))?.frame else @film.last_frame()
-  @film.frames[..end + 1].map(it => it.steady_push)
+// At rest it's the push that the arrows show, since the simulation's own may be leftover strain.
+fn wall_push(frame: Frame) -> F64 {
+  if not frame.motion.is_still() { return frame.steady_push }
+  Diagram(frame.motion).touch(:top, :wall)?.reaction.push else 0.0
 }
 
 // `scene` is how things stood when the ladders were let go.

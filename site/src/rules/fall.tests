@@ -1,4 +1,3 @@
-import ./diagram { Diagram }
 import ./motion { Motion, steps_per_second }
 import ./scene { Ladder, Room }
 
@@ -33,14 +32,14 @@ test "there's a leaner to kick again while any ladder is still on its wall" {
 test "a top that settles back on its wall doesn't flatten the rest of the wall's chart" {
   // The ladder weighs 132 newtons.
   scene = Scene { room: Room { floor: 60 }, ladders: [Ladder { length: 450, lean: 485 }] }
-  peak = Fall(scene, true).flights[0].wall_pushes().max() else 0.0
+  peak = Fall(scene, true).flights[0].wall_pushes.max() else 0.0
   expect 30.0 < peak < 132.0
 }
 
 // Each point stands for a frame, so it can't show much more than the wall gave on average in that
 // frame. And where the push hardly changed, the point has to show it.
 fn expect_fair_chart(ladder: Ladder, room: Room, is_kicked: Bool) {
-  plotted = Fall(Scene { room, ladders: [ladder] }, is_kicked).flights[0].wall_pushes()
+  plotted = Fall(Scene { room, ladders: [ladder] }, is_kicked).flights[0].wall_pushes
   var moving = Motion.released(ladder, room)
   margin = 0.02 * moving.body.weight()
   if is_kicked { moving.kick() }
@@ -51,11 +50,11 @@ fn expect_fair_chart(ladder: Ladder, room: Room, is_kicked: Bool) {
       pushes.push(moving.touch(:top, :wall)?.reaction.push else 0.0)
     }
 
+    // A frame that ends at rest is held to its arrows instead, in the last test.
+    if moving.is_still() { continue }
     average = pushes.sum() / F64(pushes.size)
     expect point < 1.25 * average + margin
-    if moving.pose().top.y > 0.001 and pushes.all(it => it.is_near(average, margin)) {
-      expect point.is_near(average, 2.0 * margin)
-    }
+    if pushes.all(it => it.is_near(average, margin)) { expect point.is_near(average, 2.0 * margin) }
   }
 }
 
@@ -77,16 +76,20 @@ test "the chart shows no push from the wall on a ladder that has sunk gently fla
   ladder = Ladder { length: 441, lean: 1 }
   scene = Scene { room: Room { left_wall: 90, floor: 58 }, ladders: [ladder] }
   flight = Fall(scene, false).flights[0]
-  expect flight.film.at(9999).pose.top.y < 1e-6 and flight.wall_pushes().last() == 0.0
+  expect flight.film.at(9999).pose.top.y < 1e-6 and flight.wall_pushes.last() == 0.0
 }
 
-test "the chart of a ladder at rest agrees with its arrows" (given: Ladder, room: Room) {
+test "the chart of a ladder at rest agrees with its arrows" (
+  given: Ladder,
+  room: Room,
+  is_kicked: Bool,
+) {
   set_time_limit(120s)
 
   // The chart ends at a landing, so only a ladder that stands or starts low is charted at rest.
   ladder = Ladder { ..given, lean: each(given.lean, 0, 1, 10) }
-  flight = Fall(Scene { room, ladders: [ladder] }, false).flights[0]
-  for frame, point in flight.wall_pushes() {
+  flight = Fall(Scene { room, ladders: [ladder] }, is_kicked).flights[0]
+  for frame, point in flight.wall_pushes {
     shown = Diagram(flight.film.at(frame).motion)
     if shown.posture != :moving {
       expect point.is_near(shown.touch(:top, :wall)?.reaction.push else 0.0, 0.5)

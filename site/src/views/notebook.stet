@@ -68,7 +68,7 @@ const plot_width = 3000.0
 const plot_height = 900.0
 
 view WallChart() {
-  live pushes = session.board.fall?.flights[session.selected].wall_pushes() else []
+  live pushes = session.board.fall?.flights[session.selected].wall_pushes else []
 
   if @pushes.size < 2 {
     <p class="blank">"Kick the ladder or let it go, and the wall's push is plotted here."</p>
@@ -76,10 +76,11 @@ view WallChart() {
   }
 
   last = @pushes.size - 1
-  peak = max(@pushes.max() else 0.0, 1.0)
+  peak = @pushes.max() else 0.0
+  ceiling = max(peak, 1.0)
   spots = List.filled_by(
     min(session.frame, last) + 1,
-    i => vec2(F64(i) / F64(last) * plot_width, -@pushes[i] / peak * plot_height),
+    i => vec2(F64(i) / F64(last) * plot_width, -@pushes[i] / ceiling * plot_height),
   )
   tip = spots[spots.size - 1]
 
@@ -92,7 +93,7 @@ view WallChart() {
     <path class="axes" d="M0 {-plot_height}V0H{plot_width}"/>
     <path class="pushes" d={sketch.line(spots)}/>
     <circle cx={tip.x} cy={tip.y} r="36"/>
-    <text x="-70" y={40.0 - plot_height}>{words.newtons(peak)}</text>
+    <text x="-70" y={40.0 - plot_height}>{words.newtons(ceiling)}</text>
     <text x="-70" y="40">"0"</text>
     <text x={plot_width} y="190">{words.time(last)}</text>
   </svg>
