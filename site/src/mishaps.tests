@@ -1,6 +1,7 @@
 // Things that go wrong in a classroom.
 import test_tabs { css, open_blank_tab, open_tab, role, wait }
-import ./helpers { is_at, open_sample, point_to, press_at, rail }
+import ./helpers { is_at, open_sample, open_scene, point_to, press_at, rail }
+import ./rules/scene { Ladder, Room, Rung }
 
 with test_tabs
 
@@ -52,6 +53,16 @@ test "a second tab doesn't disturb the first one's board" {
   second.click("Paint race")
   first.click("Hinged")
   expect first.count(css(".ladder")) == 1 and second.count(css(".hinge")) == 0
+}
+
+// The usual time limit is what this tests, so it mustn't be given a longer one.
+test "the page doesn't freeze on a ladder that folds up in the far corner" {
+  cans: Set<Rung> = Set.of([0, 10])
+  ladder = Ladder { length: 250, is_hinged: true, bend: 43, lean: 438, cans, can_mass: 40 }
+  tab = open_scene(Room { left_wall: 33, right_wall: 9 }, [ladder])
+  tab.click("Kick")
+  tab.type("Time", "2400")
+  expect is_at(rail(tab)[0], 8.0, 0.0) and is_at(rail(tab)[1], 8.0, 1.25)
 }
 
 test "random pressing never breaks the page" {
