@@ -4,7 +4,7 @@ import ./body { Body, Coordinates, Lever }
 import ./contact { Reaction }
 import ./pose { Joint, Point, Pose }
 import ./scene { Ladder, Room, Roughness, Side, room_width }
-import ./solver { Axis, Constraint, obeys_friction, slowest_slide }
+import ./solver { Axis, Constraint, Searches, obeys_friction, slowest_slide }
 
 pub const steps_per_second = 1200
 const step_seconds = 1.0 / F64(steps_per_second)
@@ -77,6 +77,7 @@ pub type Motion {
   // How the velocity changed in the latest step, unless that was by a knock.
   trend: Coordinates = Coordinates {},
   boot_steps_left: Int = 0,
+  searches: Searches = Searches(),
   // Only the surfaces that pushed in the latest step are here.
   pub readonly touches: List<Touch> = [],
 }
@@ -139,7 +140,8 @@ pub fn Motion.step(edit self) {
   var constraints = touches.map(touch => @constraint(touch, turning))
   load = @body.own_load(@place, turning) + @boot_load()
   free = @velocity + @body.acceleration(@place, load) * step_seconds
-  velocity = @answer(edit constraints, free, has_knock)
+  var searches = copy @searches
+  velocity = @answer(edit constraints, free, has_knock, edit searches)
     else panic("no forces obey all of this ladder's contacts")
   for i, constraint in constraints {
     invariant touches.size == constraints.size
@@ -154,6 +156,7 @@ pub fn Motion.step(edit self) {
 
   @trend = if has_knock { Coordinates {} } else { velocity - @velocity }
   @velocity = velocity
+  @searches = searches
   @place += velocity * step_seconds
   @touches = touches.filter(touch => touch.reaction.grip != :apart)
   if @is_being_kicked() { @boot_steps_left -= 1 }
@@ -174,6 +177,7 @@ fn Motion.answer(
   edit constraints: List<Constraint>,
   free: Coordinates,
   has_knock: Bool,
+  edit searches: Searches,
 ) -> Coordinates? {
   claim constraints.size == old constraints.size
   claim every i, it in constraints {
@@ -184,7 +188,7 @@ fn Motion.answer(
     every it in constraints { obeys_friction(it.reaction, it.along.excess(velocity)) }
   }
 
-  velocity = try solver.solve(edit constraints, free, was_still: @is_still())
+  velocity = try solver.solve(edit constraints, free, edit searches, was_still: @is_still())
   if not has_knock or @body.energy(@place, velocity) <= @body.energy(@place, free) {
     return velocity
   }
@@ -193,7 +197,7 @@ fn Motion.answer(
     constraint.outward.target = min(constraint.outward.target, 0.0)
   }
 
-  solver.solve(edit constraints, free)
+  solver.solve(edit constraints, free, edit searches)
 }
 
 fn Motion.approaches(self) -> List<Touch> {

@@ -247,3 +247,29 @@ test "one that arrives at under half a meter a second just settles" {
   // These drops arrive at 0.48 and 0.52 meters a second.
   expect bounce_height(0.0118) < 1e-9 and bounce_height(0.0138) > 0.001
 }
+
+// A whole fall is worked out before it's played, and the page is frozen until then. A search takes
+// it about a hundredth of a second.
+fn expect_few_searches(take motion: Motion) {
+  motion.run(10.0)
+  expect motion.searches.count < 500
+}
+
+test "no fall needs the search at step after step" (ladder: Ladder, room: Room, is_kicked: Bool) {
+  set_time_limit(120s)
+  var motion = Motion.released(ladder, room)
+  if is_kicked { motion.kick() }
+  expect_few_searches(motion)
+}
+
+// Few falls end like this, with all three joints nearly touching one wall and two on the floor.
+test "nor does a ladder that stands folded in a corner" (given: Ladder, room: Room) {
+  set_time_limit(120s)
+  ladder = Ladder { ..given, is_hinged: true }
+  var motion = Motion.released(ladder, Room { ..room, floor: each(0, 1, room.floor) })
+  slope = 90.02.to_radians()
+  motion.place = Coordinates { lower: slope, upper: -slope }
+  top = motion.pose().top
+  motion.place += Coordinates { x: room_width - top.x, y: -top.y }
+  expect_few_searches(motion)
+}

@@ -106,12 +106,18 @@ pub spec fn are_same_contacts(a: [Constraint], b: [Constraint]) -> Bool {
   }
 }
 
+// The searches that a fall has needed so far. Each costs as much as hundreds of ordinary steps.
+pub type Searches { pub readonly count: Int = 0 }
+
+pub fn Searches.new() -> Searches { Searches {} }
+
 // Takes the velocity that the body would have if it touched nothing, and returns the one that it
 // really gets. The constraints' reactions are the first guess, and are left as the answer. Relaxing
 // and the search only propose, and if neither finds a lawful answer there's none.
 pub fn solve(
   edit constraints: List<Constraint>,
   free: Coordinates,
+  edit searches: Searches,
   was_still: Bool = false,
 ) -> Coordinates? {
   claim are_same_contacts(constraints, old constraints)
@@ -123,7 +129,7 @@ pub fn solve(
     }
   }
 
-  if not relax(edit constraints, free) and search(constraints, free) is some(exact) {
+  if not relax(edit constraints, free) and search(constraints, free, edit searches) is some(exact) {
     constraints = exact
   }
 
@@ -167,9 +173,10 @@ fn relax(edit constraints: List<Constraint>, free: Coordinates) -> Bool {
 
 // Rough contacts can overcorrect each other for ever, or creep when a ladder is nearly wedged. This
 // tries each guess at what they're doing, until the motion that follows agrees with it.
-fn search(constraints: [Constraint], free: Coordinates) -> List<Constraint>? {
+fn search(constraints: [Constraint], free: Coordinates, edit searches: Searches) -> List<Constraint>? {
   claim if result is some(found) { are_same_contacts(found, constraints) }
 
+  searches.count += 1
   for guess in 0..modes.guess_count(constraints) {
     if try_guess(guess, constraints, free) is some(trial) { return trial }
   }
