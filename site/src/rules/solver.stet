@@ -107,13 +107,38 @@ pub spec fn are_same_contacts(a: [Constraint], b: [Constraint]) -> Bool {
 }
 
 // The searches that a fall has needed so far. Each costs as much as hundreds of ordinary steps.
-pub type Searches { pub readonly count: Int = 0 }
+// A folded ladder in a corner can need one at every step, but they keep finding the same few
+// guesses, so the latest of those are kept to try first.
+pub type Searches { pub readonly count: Int = 0, found: List<Int> = [] }
+
+const guesses_kept = 4
+
+// Where two motions are lawful, an old guess may give the one that relaxing would leave. So none is
+// tried until there have been this many searches, which few falls reach.
+const patience = 100
 
 pub fn Searches.new() -> Searches { Searches {} }
 
+fn Searches.remember(edit self, guess: Int) {
+  @found.retain(it => it != guess)
+  @found.insert(0, guess)
+  @found.truncate(guesses_kept)
+}
+
+fn Searches.recall(self, constraints: [Constraint], free: Coordinates) -> List<Constraint>? {
+  claim if result is some(exact) { are_same_contacts(exact, constraints) }
+
+  if @count < patience { return none }
+  for guess in @found {
+    if try_guess(guess, constraints, free) is some(trial) { return trial }
+  }
+
+  none
+}
+
 // Takes the velocity that the body would have if it touched nothing, and returns the one that it
-// really gets. The constraints' reactions are the first guess, and are left as the answer. Relaxing
-// and the search only propose, and if neither finds a lawful answer there's none.
+// really gets. The constraints' reactions are the first guess, and are left as the answer. Recalling,
+// relaxing and the search only propose, and if they find no lawful answer there's none.
 pub fn solve(
   edit constraints: List<Constraint>,
   free: Coordinates,
@@ -129,8 +154,10 @@ pub fn solve(
     }
   }
 
-  if not relax(edit constraints, free) and search(constraints, free, edit searches) is some(exact) {
+  if searches.recall(constraints, free) is some(exact) {
     constraints = exact
+  } else if not relax(edit constraints, free) {
+    if search(constraints, free, edit searches) is some(exact) { constraints = exact }
   }
 
   // With friction, both falling and standing can be lawful. What's at rest then stays at rest.
@@ -178,7 +205,9 @@ fn search(constraints: [Constraint], free: Coordinates, edit searches: Searches)
 
   searches.count += 1
   for guess in 0..modes.guess_count(constraints) {
-    if try_guess(guess, constraints, free) is some(trial) { return trial }
+    trial = try_guess(guess, constraints, free) else continue
+    searches.remember(guess)
+    return trial
   }
 
   none
