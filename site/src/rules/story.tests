@@ -44,3 +44,11 @@ test "the forecast agrees with the film" (ladder: Ladder, room: Room) {
   stands = forecast(Motion.released(ladder, room)) == :stands
   expect stands == (events(ladder, room) == [:stood])
 }
+
+test "a ladder that's only a hair from balance isn't forecast to stay put" {
+  // On an icy wall this arch balances at 45 degrees. A tenth of a degree lower, it takes two
+  // seconds to be seen to move.
+  (ladder, room) = (Ladder { is_hinged: true, bend: 30, lean: 449 }, Room { floor: 60 })
+  expect events(ladder, room).any(it => it is :landed(_))
+  expect forecast(Motion.released(ladder, room)) == :buckles and least_floor(ladder, room) is none
+}
