@@ -52,3 +52,17 @@ test "a ladder that's only a hair from balance isn't forecast to stay put" {
   expect events(ladder, room).any(it => it is :landed(_))
   expect forecast(Motion.released(ladder, room)) == :buckles and least_floor(ladder, room) is none
 }
+
+// Only a ladder on the very edge of standing can start too slowly to notice, so this seeks the
+// edge.
+test "it agrees on the smoothest floor that's said to hold a ladder, at every lean" (
+  given: Ladder,
+  walls: Room,
+) {
+  set_time_limit(120s)
+  for lean in 0..=scene.upright {
+    ladder = Ladder { ..given, lean }
+    floor = least_floor(ladder, walls) else continue
+    expect events(ladder, Room { ..walls, floor }) == [:stood]
+  }
+}
