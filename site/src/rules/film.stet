@@ -1,6 +1,6 @@
 // One ladder's free run, recorded ahead of time so that it can be played, slowed and wound back.
 import ./body { Body }
-import ./motion { Motion, Touch, steps_per_second }
+import ./motion { Motion, Touch, resting_steps, steps_per_second }
 import ./pose { Pose }
 import ./scene { Ladder, Room }
 
@@ -10,7 +10,7 @@ pub const frames_per_second = 240
 pub const longest_seconds = 10
 
 // It goes on for this many frames after the ladder has come to rest, to be sure that it has.
-const resting_frames = frames_per_second / 4
+const resting_frames = resting_steps * frames_per_second / steps_per_second
 
 pub fn seconds(frame: Int) -> F64 { F64(frame) / F64(frames_per_second) }
 

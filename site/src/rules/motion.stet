@@ -23,6 +23,11 @@ const softest_knock = 0.5
 // The forces on a ladder that has just stopped have settled after this many steps.
 const settling_steps = 5
 
+// A ladder that has kept still for this many steps is at rest. One that gains less than
+// `mere_rounding` of speed in a step can't get under way in that time.
+pub const resting_steps = steps_per_second / 4
+const mere_rounding = slowest_slide / F64(3 * resting_steps)
+
 // The surfaces, as a ladder sees them. The floor gives back some speed, and plaster gives none.
 pub table Face | outward: Point  | along: Point   | offset: F64 | bounce: F64 {
   wall         | vec2(1.0, 0.0)  | vec2(0.0, 1.0) | 0.0         | 0.0
@@ -97,8 +102,13 @@ pub fn Motion.released(ladder: Ladder, room: Room) -> Motion {
 // Whether it stays where it is, if it's at rest now and is left alone.
 pub fn Motion.is_steady(self) -> Bool {
   var trial = copy self
-  trial.step()
-  trial.is_still()
+  for _ in 0..resting_steps {
+    trial.step()
+    if not trial.is_still() { return false }
+    if trial.velocity.dot(trial.velocity).sqrt() < mere_rounding { break }
+  }
+
+  true
 }
 
 // The touches that keep it still when it's left alone, or none if it's moving or about to. Its own
