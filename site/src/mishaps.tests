@@ -37,6 +37,18 @@ test "only the latest removal offers an Undo" {
   expect tab.count(css(".ladder")) == 2
 }
 
+test "undoing a removal doesn't lose what's been done since" {
+  tab = open_sample()
+  tab.click("Add a ladder")
+  tab.click("Remove this ladder")
+  tab.type("Floor friction", "37")
+  tab.click("Undo")
+  wait(1s)
+  expect tab.count(css(".ladder")) == 2 and tab.is_visible("Your later changes were undone too.")
+  tab.click("Undo")
+  expect tab.count(css(".ladder")) == 1 and tab.value("Floor friction") == "37"
+}
+
 test "a ladder that's let go flat or upright on ice just stays there" {
   tab = open_sample()
   tab.click("Floor icy")
