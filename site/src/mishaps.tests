@@ -49,6 +49,24 @@ test "undoing a removal doesn't lose what's been done since" {
   expect tab.count(css(".ladder")) == 1 and tab.value("Floor friction") == "37"
 }
 
+test "whatever replaces a board of her own offers it back, even an Undo" {
+  tab = open_scene(Room { floor: 20 }, [Ladder {}, Ladder { side: :right }])
+  first = tab.stored(:local, "board")
+  tab.click(each("The arch", "Remove this ladder"))
+  work = each("", "Chalk on rung 1", "Right wall rough", "Add a ladder")
+  if not work.is_empty() { tab.click(work) }
+  wait(1s)
+  second = tab.stored(:local, "board")
+
+  tab.click("Undo")
+  wait(1s)
+  expect tab.stored(:local, "board") == first and tab.is_visible("Undo") == not work.is_empty()
+  if work.is_empty() { return }
+  tab.click("Undo")
+  wait(1s)
+  expect tab.stored(:local, "board") == second
+}
+
 test "a ladder that's let go flat or upright on ice just stays there" {
   tab = open_sample()
   tab.click("Floor icy")
