@@ -30,21 +30,38 @@ task suit_lesson {
   display.set(:forces, @lesson is :two_thirds | :on_the_edge | :the_arch)
 }
 
-pub fn open(next: Lesson) {
-  if session.board.scene != scene_of(@lesson) {
-    offer_undo("The board was cleared for “{next.title}”.")
-  }
+// The lesson and the board at some moment.
+pub type Snapshot { lesson: Lesson, scene: Scene }
 
-  @lesson = next
-  session.put_up(scene_of(next))
+pub fn snapshot() -> Snapshot { Snapshot { lesson: @lesson, scene: session.board.scene } }
+
+fn Snapshot.has_own_work(self) -> Bool { @scene != scene_of(@lesson) }
+
+fn restore(wanted: Snapshot) {
+  @lesson = wanted.lesson
+  session.put_up(wanted.scene)
 }
 
-// Offers a way back to the board as it is now.
-pub action offer_undo(message: Text) {
+pub fn open(next: Lesson) {
+  before = snapshot()
+  restore(Snapshot { lesson: next, scene: scene_of(next) })
+  if before.has_own_work() {
+    offer_undo("The board was cleared for “{next.title}”.", before)
+  }
+}
+
+// Offers a way back from a change that has just been made. If going back loses anything that's been
+// done since, that can be undone in turn.
+pub action offer_undo(message: Text, before: Snapshot) {
   restart if running
 
-  (earlier, scene) = (@lesson, copy session.board.scene)
-  if not await toasts.show_with_button(message, "Undo") { return }
-  @lesson = earlier
-  session.put_up(scene)
+  var notice = message, wanted = before
+  loop {
+    offered_at = snapshot()
+    if not await toasts.show_with_button(notice, "Undo") { return }
+    lost = snapshot()
+    restore(wanted)
+    if lost == offered_at or not lost.has_own_work() { return }
+    (notice, wanted) = ("Your later changes were undone too.", lost)
+  }
 }

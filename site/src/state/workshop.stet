@@ -58,8 +58,9 @@ pub fn add_ladder() {
 
 pub fn remove_ladder() {
   if session.ladders.size == 1 { return }
-  course.offer_undo("The ladder was removed.")
+  before = course.snapshot()
   var changed = copy session.board.scene
   changed.ladders.remove(session.selected)
   session.rearrange(changed)
+  course.offer_undo("The ladder was removed.", before)
 }
