@@ -137,8 +137,8 @@ fn Searches.recall(self, constraints: [Constraint], free: Coordinates) -> List<C
 }
 
 // Takes the velocity that the body would have if it touched nothing, and returns the one that it
-// really gets. The constraints' reactions are the first guess, and are left as the answer. Recalling,
-// relaxing and the search only propose, and if they find no lawful answer there's none.
+// really gets. The constraints' reactions are the first guess, and are left as the answer.
+// Recalling, relaxing and the search only propose, and if they find no lawful answer there's none.
 pub fn solve(
   edit constraints: List<Constraint>,
   free: Coordinates,
@@ -200,7 +200,11 @@ fn relax(edit constraints: List<Constraint>, free: Coordinates) -> Bool {
 
 // Rough contacts can overcorrect each other for ever, or creep when a ladder is nearly wedged. This
 // tries each guess at what they're doing, until the motion that follows agrees with it.
-fn search(constraints: [Constraint], free: Coordinates, edit searches: Searches) -> List<Constraint>? {
+fn search(
+  constraints: [Constraint],
+  free: Coordinates,
+  edit searches: Searches,
+) -> List<Constraint>? {
   claim if result is some(found) { are_same_contacts(found, constraints) }
 
   searches.count += 1
