@@ -133,3 +133,25 @@ test "a joint isn't shown slipping on a ladder that has come to rest, by roundin
   ladder = Ladder { length: 445, is_hinged: true, bend: 66, lean: 56 }
   expect_statics_at_rest(ladder, Room { floor: 90 }, Film(ladder, Room { floor: 90 }, false))
 }
+
+test "a ladder is shown in balance even when the jolt that stopped it takes a few steps to fade" {
+  (ladder, room) = each(
+    (
+      Ladder {
+        length: 397,
+        is_hinged: true,
+        bend: 11,
+        lean: 738,
+        cans: Set.of([10, 4]),
+        can_mass: 9,
+      },
+      Room { left_wall: 12, floor: 10, right_wall: 11 },
+    ),
+    (
+      Ladder { length: 409, is_hinged: true, bend: 44, lean: 383, cans: Set.of([0]), can_mass: 37 },
+      Room { floor: 31, right_wall: 30 },
+    ),
+  )
+
+  expect_statics_at_rest(ladder, room, Film(ladder, room, false))
+}
