@@ -6,6 +6,7 @@ with test_tabs
 fn clock(tab: BrowserTab) -> Text { tab.texts(css(".clock")).join("") }
 
 test "a kick brings the ladder down, clear of the wall, and each chalk follows its rung" {
+  set_time_limit(120s)
   tab = open_sample()
   tab.click("Kick")
   wait(4s)

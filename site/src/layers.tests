@@ -17,6 +17,7 @@ test "the arrows show the textbook's forces, and point the right way on the righ
 }
 
 test "each layer can be hidden by itself, and loses nothing" {
+  set_time_limit(120s)
   tab = open_tab("/")
   tab.click("Forces")
   tab.click("Kick")

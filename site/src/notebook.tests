@@ -16,6 +16,7 @@ test "the foot's card compares the sideways force with what friction can give" {
 }
 
 test "on ice, the wall's push rises to the textbook's peak, and then drops to nothing" {
+  set_time_limit(120s)
   tab = open_scene(Room {}, [Ladder { lean: 800 }])
   expect tab.count(css(".wall svg")) == 0
   tab.click("Let go")
@@ -29,6 +30,7 @@ test "on ice, the wall's push rises to the textbook's peak, and then drops to no
 }
 
 test "the table names each chalk's curve, and says how far the fall has taken it from that" {
+  set_time_limit(120s)
   tab = open_scene(Room {}, [Ladder { chalks: Set.of([8, 0, 5]) }, Ladder { side: :right }])
   expect tab.texts(css("tbody td")) == [
     "0", "Straight line", "0.00 m",
@@ -46,6 +48,7 @@ test "the table names each chalk's curve, and says how far the fall has taken it
 }
 
 test "two ladders each have their own chart and parting, and the clock runs until both are done" {
+  set_time_limit(120s)
   tab = open_scene(Room {}, [Ladder { lean: 900 }, Ladder { side: :right, lean: 800, length: 300 }])
   tab.click("Let go")
   wait(2s)

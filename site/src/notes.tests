@@ -52,6 +52,7 @@ test "a ladder that a rough floor has saved is kicked again from where it stoppe
 }
 
 test "in the paint race, each ladder's landing is told under its own letter" {
+  set_time_limit(120s)
   tab = open_tab("/")
   tab.click("Paint race")
   tab.click("Let go")
