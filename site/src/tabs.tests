@@ -1,0 +1,61 @@
+// A class that's got ready with one tab for each demonstration.
+import test_tabs { BrowserTab, css, open_blank_tab, open_tab }
+import ./helpers { is_at, rail, trace_of }
+
+with test_tabs
+
+fn lesson_of(tab: BrowserTab) -> Text { tab.texts(css(".lessons [aria-pressed=true]")).join(", ") }
+
+test "a lesson that's opened in a second tab doesn't take the first one's set-up" {
+  first = open_tab("/")
+  first.click("Hinged")
+  first.type("Floor friction", "37")
+  second = open_tab("/")
+  expect second.count(css(".hinge")) == 1 and second.value("Floor friction") == "37"
+  second.click("Paint race")
+
+  first.reload()
+  expect lesson_of(first) == "First kick"
+  expect first.count(css(".ladder")) == 1 and first.count(css(".hinge")) == 1
+  expect first.value("Lean") == "780" and first.value("Floor friction") == "37"
+  second.reload()
+  expect lesson_of(second) == "Paint race" and second.count(css(".ladder")) == 2
+  first.reload()
+  expect lesson_of(open_tab("/")) == "Paint race"
+}
+
+test "a tab that was never touched keeps its board, and the latest change outlasts its tab" {
+  (first, second) = (open_tab("/"), open_tab("/"))
+  second.click("The arch")
+  first.reload()
+  expect lesson_of(first) == "First kick" and first.value("Floor friction") == "10"
+  expect first.count(css(".ladder")) == 1 and first.count(css(".hinge")) == 0
+
+  first.close()
+  second.close()
+  expect lesson_of(open_tab("/")) == "The arch"
+}
+
+// As the page wrote it when all tabs shared one board.
+const shared_board =
+  `{"lesson":"first_kick","scene":{"room":{"left_wall":0,"floor":20,"right_wall":0},`
+    + `"ladders":[{"side":"left","length":400,"is_hinged":false,"bend":26,"lean":600,`
+    + `"chalks":[5],"cans":[],"can_mass":10}]}}`
+
+test "a board that all tabs once shared opens in each, and each then has its own guided curves" {
+  first = open_blank_tab()
+  first.store(:local, "board", shared_board)
+  first.visit("/")
+  second = open_tab("/")
+  for tab in [first, second] {
+    expect tab.value("Lean") == "600" and tab.value("Floor friction") == "20"
+  }
+
+  second.type("Lean", "300")
+  first.reload()
+  second.reload()
+  expect is_at(rail(first)[0], 2.0, 0.0) and trace_of(first, "guided", 5).is_empty()
+  expect second.value("Lean") == "300"
+  curve = trace_of(second, "guided", 5)
+  expect curve.size == 31 and is_at(curve[0], 1.732, 1.0) and is_at(curve[30], 1.0, 1.732)
+}
