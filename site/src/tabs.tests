@@ -59,3 +59,74 @@ test "a board that all tabs once shared opens in each, and each then has its own
   curve = trace_of(second, "guided", 5)
   expect curve.size == 31 and is_at(curve[0], 1.732, 1.0) and is_at(curve[30], 1.0, 1.732)
 }
+
+// Whether one of these is a change depends on the board, except that a kick or a layer never is.
+table Button | label: Str {
+  first_kick | "First kick"
+  paint_race | "Paint race"
+  hinged     | "Hinged"
+  plain      | "Plain"
+  rough      | "Floor rough"
+  wipe       | "Wipe"
+  kick       | "Kick"
+  forces     | "Forces"
+}
+
+type Deed = press(Button) | lean | reload | close
+type Place = Int where 0 <= it < 3
+
+// All that those deeds can change, as the page shows it.
+fn board_of(tab: BrowserTab) -> List<Text> {
+  [
+    lesson_of(tab),
+    tab.value("Floor friction"),
+    tab.value("Lean"),
+    "{tab.count(css(".hinge"))} hinged, {tab.count(css(".guided .copy"))} copies",
+  ]
+}
+
+// A deed at a place that has no tab opens one there first.
+fn expect_own_boards(deeds: [(Place, Deed)]) {
+  var tabs = Map<Place, (BrowserTab, List<Text>)>(), latest: List<Text>? = none
+  for (place, deed) in deeds {
+    if not tabs.has(place) {
+      opened = open_tab("/")
+      latest = latest else board_of(opened)
+      expect board_of(opened) == latest
+      tabs[place] = (opened, board_of(opened))
+    }
+
+    (tab, board) = copy tabs[place]
+    match deed {
+      :press(button) => tab.click(button.label)
+      :lean => tab.type("Lean", "300")
+      :reload => {
+        tab.reload()
+        expect board_of(tab) == board
+      }
+      :close => {
+        tab.close()
+        _ = tabs.swap_remove(place)
+        continue
+      }
+    }
+
+    now = board_of(tab)
+    if now != board { (tabs[place], latest) = ((tab, now), now) }
+  }
+
+  for _, (tab, board) in tabs {
+    expect board_of(tab) == board
+    tab.reload()
+    expect board_of(tab) == board
+  }
+
+  if latest is some(board) { expect board_of(open_tab("/")) == board }
+}
+
+test "whatever is done in any tab, each keeps its own board, and a new one gets the latest change" (
+  deeds: [(Place, Deed); 8],
+) {
+  set_time_limit(120s)
+  expect_own_boards(deeds)
+}
