@@ -1,4 +1,5 @@
 // A class that's got ready with one tab for each demonstration.
+import random
 import test_tabs { BrowserTab, css, open_blank_tab, open_tab }
 import ./helpers { is_at, rail, trace_of }
 
@@ -54,10 +55,44 @@ test "a board that all tabs once shared opens in each, and each then has its own
   second.type("Lean", "300")
   first.reload()
   second.reload()
-  expect is_at(rail(first)[0], 2.0, 0.0) and trace_of(first, "guided", 5).is_empty()
+  expect is_at(rail(first)[0], 2.0, 0.0) and first.count(css(".guided .trace")) == 0
   expect second.value("Lean") == "300"
   curve = trace_of(second, "guided", 5)
   expect curve.size == 31 and is_at(curve[0], 1.732, 1.0) and is_at(curve[30], 1.0, 1.732)
+}
+
+test "a tab that's opened in the background has its own board before it's ever seen" {
+  first = open_tab("/")
+  second = open_blank_tab()
+  second.hide()
+  second.visit("/")
+  first.click("The arch")
+  second.reload()
+  second.show()
+  expect lesson_of(second) == "First kick"
+}
+
+test "only a change is passed on to new tabs, even one that puts a board back as it was" {
+  (first, second) = (open_tab("/"), open_tab("/"))
+  second.click("The arch")
+  for button in ["First kick", "Plain", "Forces", "Kick", "Stand up"] { first.click(button) }
+  expect lesson_of(open_tab("/")) == "The arch"
+
+  first.click("Hinged")
+  second.click("Paint race")
+  first.click("Plain")
+  third = open_tab("/")
+  expect lesson_of(third) == "First kick" and third.count(css(".hinge")) == 0
+}
+
+test "a reload brings back the board but not its fall" {
+  tab = open_tab("/")
+  tab.click("Kick")
+  tab.type("Time", "300")
+  expect tab.count(css(".free .trace")) == 4
+  tab.reload()
+  expect tab.count(css(".free .trace")) == 0 and tab.count(css(".guided .trace")) == 4
+  expect tab.is_disabled("Time") and is_at(rail(tab)[2], 0.0, 4.402)
 }
 
 // Whether one of these is a change depends on the board, except that a kick or a layer never is.
@@ -124,9 +159,13 @@ fn expect_own_boards(deeds: [(Place, Deed)]) {
   if latest is some(board) { expect board_of(open_tab("/")) == board }
 }
 
-test "whatever is done in any tab, each keeps its own board, and a new one gets the latest change" (
-  deeds: [(Place, Deed); 8],
-) {
+// Each page takes a while to load, so this draws a few long sessions, and not hundreds of short
+// ones.
+test "whatever is done in any tab, each keeps its own board, and a new one gets the latest change" {
   set_time_limit(120s)
-  expect_own_boards(deeds)
+  var dice = random.new(each(0..6))
+  choices = Button.all.map(it => Deed.press(it)) + [:lean, :reload, :reload, :close, :close]
+  expect_own_boards(
+    List.filled_by(30, _ => (Place(dice.below(3)), choices[dice.below(choices.size)]))
+  )
 }

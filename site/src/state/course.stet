@@ -1,4 +1,4 @@
-// Which lesson is open, and the board that's kept across a reload.
+// Which lesson is open, and the board that each tab keeps across a reload.
 import json { Json }
 import storage
 import widgets/toasts
@@ -10,17 +10,27 @@ import ./session
 pub data Saved { lesson: Lesson = :first_kick, scene: Scene? = none }
 pub Saved is Json
 
-// This is only read as the page opens, so that another tab can't move a ladder in mid-lesson.
-live saved = storage.slot("board", Saved {})
+// This tab's board, and the one that was changed last in any tab. They're only read as the page
+// opens, so that another tab can't move a ladder in mid-lesson.
+live own = storage.slot("tab-board", Saved {}, area: :session)
+live latest = storage.slot("board", Saved {})
 
-pub var lesson = @saved.value.lesson
+fn opening() -> Saved { @own.found else @latest.value }
 
-pub fn opening_scene() -> Scene { @saved.value.scene else scene_of(@saved.value.lesson) }
+pub var lesson = opening().lesson
 
+pub fn opening_scene() -> Scene { opening().scene else scene_of(opening().lesson) }
+
+var has_opened = false
+
+// A tab makes the board its own as soon as it opens, but that isn't a change.
 task save {
   restart on @lesson, session.board.scene
 
-  @saved.set(Saved { lesson: @lesson, scene: session.board.scene })
+  now = Saved { lesson: @lesson, scene: session.board.scene }
+  @own.set(now)
+  if @has_opened { @latest.set(now) }
+  @has_opened = true
 }
 
 task suit_lesson {
