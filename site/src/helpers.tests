@@ -59,3 +59,8 @@ pub fn rail(tab: BrowserTab, index: Int = 0) -> List<Vec2<F64>> {
 }
 
 pub fn is_at(point: Vec2<F64>, x: F64, y: F64) -> Bool { (point - vec2(x, y)).length() < 0.005 }
+
+// The foot's three figures, and its verdict.
+pub fn card(tab: BrowserTab) -> List<Text> { tab.texts(css(".foot dd, .foot .gauge + p")) }
+
+pub fn labels(tab: BrowserTab) -> List<Text> { tab.texts(css(".forces text")) }

@@ -1,16 +1,11 @@
 // What the foot's card and the arrows show once a ladder has come to rest.
 import test_tabs { BrowserTab, css, open_tab, wait }
-import ./helpers { is_at, open_scene, points, rail }
+import ./helpers { card, is_at, labels, open_scene, points, rail }
 import ./rules/scene { Ladder, Room, Side }
 
 with test_tabs
 
 const needs_none = "It needs no friction to stay put."
-
-// The foot's three figures, and its verdict.
-fn card(tab: BrowserTab) -> List<Text> { tab.texts(css(".foot dd, .foot .gauge + p")) }
-
-fn labels(tab: BrowserTab) -> List<Text> { tab.texts(css(".forces text")) }
 
 fn last_beat(tab: BrowserTab) -> List<Text> { tab.texts(css(".notes li:last-child > span")) }
 

@@ -1,0 +1,81 @@
+// What the foot's card and the arrows show as a ladder strikes a wall or the floor.
+import test_tabs { BrowserTab, css, open_tab }
+import ./helpers { card, labels, open_scene }
+import ./rules/scene { Ladder, Room }
+
+with test_tabs
+
+const slips = "That isn't enough to stop it, so it slips."
+
+// Starts a fall with Forces on, and pauses it.
+fn start(tab: BrowserTab, button: Str) {
+  if tab.count(css(".forces")) == 0 { tab.click("Forces") }
+  tab.click(button)
+  tab.click("Pause")
+}
+
+fn wind(tab: BrowserTab, moment: Int) { tab.type("Time", "{moment}") }
+
+fn figures_at(tab: BrowserTab, moment: Int) -> List<Text> {
+  wind(tab, moment)
+  expect not tab.has_text(css(".foot"), "jolt")
+  tab.texts(css(".foot dd"))
+}
+
+fn expect_jolt_at(tab: BrowserTab, moment: Int, weight: Str) {
+  wind(tab, moment)
+  expect labels(tab) == [weight] and tab.count(css(".forces .shaft")) == 1
+  expect tab.count(css(".foot :is(dl, .gauge)")) == 0
+  expect tab.texts(css(".foot p:not(.law)")) == ["A jolt! It's over too quickly to measure."]
+}
+
+test "the first lesson's landing gives no figures, and the moments on each side of it do" {
+  tab = open_tab("/")
+  start(tab, "Kick")
+  expect figures_at(tab, 276) == ["57 N", "6 N", "6 N"]
+  expect not tab.has_text(css(".notes"), "It hits the floor")
+  expect_jolt_at(tab, 277, "231 N")
+  expect tab.is_visible("It hits the floor at 11.4 m/s.")
+  expect figures_at(tab, 278) == ["58 N", "6 N", "6 N"] and card(tab)[3] == slips
+}
+
+test "a jolt that's over before its moment ends still counts, unless the ladder comes to rest" {
+  tab = open_tab("/")
+  tab.click("Two thirds")
+  start(tab, "Let go")
+  expect figures_at(tab, 320) == ["29 N", "0 N", "0 N"]
+  expect_jolt_at(tab, 321, "118 N")
+  expect figures_at(tab, 322) == ["29 N", "0 N", "0 N"]
+
+  // Its foot strikes the right wall.
+  wind(tab, 779)
+  expect tab.texts(css(".notes li:last-child > span")) == ["3.25 s", "It comes to rest."]
+  expect card(tab) == ["59 N", "0 N", "0 N", "It needs no friction to stay put."]
+  expect labels(tab) == ["118 N", "59 N", "59 N"]
+}
+
+test "one ladder's jolt makes no difference to another's card or arrows" {
+  tab = open_tab("/")
+  tab.click("Paint race")
+  start(tab, "Let go")
+  expect_jolt_at(tab, 218, "397 N")
+  tab.click("Ladder B")
+  expect figures_at(tab, 218) == ["378 N", "0 N", "0 N"]
+  expect labels(tab) == ["397 N", "378 N", "62 N"]
+}
+
+test "a top that comes softly back to its wall is a jolt too" {
+  tab = open_scene(Room { floor: 60 }, [Ladder { length: 450, lean: 485 }])
+  start(tab, "Kick")
+  expect figures_at(tab, 60) == ["53 N", "32 N", "32 N"]
+  expect_jolt_at(tab, 61, "132 N")
+  expect figures_at(tab, 62) == ["85 N", "51 N", "51 N"]
+  expect tab.attribute(css(".wall svg"), "aria-label") == "The wall's push, which peaks at 59 N"
+}
+
+test "so is a hinge that lands" {
+  tab = open_scene(Room { floor: 20 }, [Ladder { is_hinged: true, bend: 26, lean: 600 }])
+  start(tab, "Let go")
+  expect_jolt_at(tab, 221, "118 N")
+  expect figures_at(tab, 305) == ["29 N", "6 N", "3 N"] and tab.is_visible("It comes to rest.")
+}
