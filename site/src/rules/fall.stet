@@ -16,6 +16,9 @@ fn flight(take film: Film) -> Flight {
   Flight { film, beats, wall_pushes }
 }
 
+// The forces to show at one moment.
+pub fn Flight.diagram(self, frame: Size) -> Diagram { Diagram(@film.at(frame).motion) }
+
 // At rest it's the push that the arrows show, since the simulation's own may be leftover strain.
 fn wall_push(frame: Frame) -> F64 {
   if not frame.motion.is_still() { return frame.steady_push }

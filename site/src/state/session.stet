@@ -42,7 +42,11 @@ pub live shots: List<Frame> = if @is_free and @board.fall is some(fall) {
 // The ladder that the panels are about.
 pub var selected: Size = 0
 pub live ladder = @ladders[@selected]
-pub live diagram = Diagram(@shots[@selected].motion)
+pub live diagram = if @is_free and @board.fall is some(fall) {
+  fall.flights[@selected].diagram(@frame)
+} else {
+  Diagram(@held_shots[@selected].motion)
+}
 
 pub live camera = if display.shows(:star) { Camera.on_corner(@ladder.side) } else { Camera {} }
 
