@@ -1,6 +1,7 @@
 // What the foot's card and the arrows show as a ladder strikes a wall or the floor.
 import test_tabs { BrowserTab, css, open_tab }
 import ./helpers { card, labels, open_scene }
+import ./rules/film { Film }
 import ./rules/scene { Ladder, Room }
 
 with test_tabs
@@ -78,4 +79,27 @@ test "so is a hinge that lands" {
   start(tab, "Let go")
   expect_jolt_at(tab, 221, "118 N")
   expect figures_at(tab, 305) == ["29 N", "6 N", "3 N"] and tab.is_visible("It comes to rest.")
+}
+
+test "the card tells of a jolt even while the foot is off the floor" {
+  (ladder, room) = (Ladder { is_hinged: true, lean: 600 }, Room {})
+  frames = Film(ladder, room, true).frames
+  moment = frames.find_where(it => it.pose.foot.y > 0.01 and not it.knocks.is_empty())
+    else panic("the foot was meant to be in the air")
+
+  tab = open_scene(room, [ladder])
+  start(tab, "Kick")
+  expect_jolt_at(tab, moment, "118 N")
+  wind(tab, moment + 1)
+  expect tab.is_visible("The foot is off the floor.")
+}
+
+test "a ladder that's stood up from a jolt shows its forces again" {
+  tab = open_tab("/")
+  tab.click("Forces")
+  held = (card(tab), labels(tab))
+  start(tab, "Kick")
+  expect_jolt_at(tab, 277, "231 N")
+  tab.click("Stand up")
+  expect (card(tab), labels(tab)) == held
 }

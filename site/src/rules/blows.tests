@@ -61,3 +61,26 @@ test "so it does when a rough floor rocks a ladder off its wall, and it's kicked
   fall = fall_of(ladder, Room { left_wall: each(0, 60), floor: 89 }, true)
   expect_only_jolts_hidden(fall.kicked_at(each(30, 400)).flights[0])
 }
+
+test "a joint that stays on the floor while its ladder whips round isn't jolted, however hard it presses" {
+  ladder = Ladder {
+    length: 297,
+    is_hinged: true,
+    bend: 76,
+    lean: 733,
+    cans: Set.of([8]),
+    can_mass: 40,
+  }
+
+  flight = fall_of(ladder, Room { left_wall: 78, floor: 63 }, false).flights[0]
+  shown = flight.diagram(136)
+  expect (shown.touch(:foot, :floor)?.reaction.push else 0.0) > 10.0 * shown.weight
+  expect_only_jolts_hidden(flight)
+}
+
+test "the boot isn't a jolt, and nor is leaving the wall" {
+  flight = fall_of(Ladder {}, Room {}, true).flights[0]
+  landing = flight.beats.first_where(it => it.event is :landed(_))?.frame else panic("it lands")
+  expect flight.beats.any(it => it.event is :parted(_) and it.frame < landing)
+  expect flight.film.frames.find_where(it => it.has_jolt) == landing
+}

@@ -12,7 +12,7 @@ import ./solver { has_stopped, is_under_way }
 const floor_level = 0.0005
 
 // A ladder that's held counts as moving, unless it would stay put. A flat one is at rest too.
-pub type Posture = moving | resting | flat
+pub type Posture = moving | jolted | resting | flat
 
 pub type Diagram {
   pub readonly posture: Posture,
@@ -58,6 +58,11 @@ pub fn Diagram.new(motion: Motion) -> Diagram {
 
   (posture, touches) = shown(motion)
   Diagram { posture, center: motion.center(), weight: motion.body.weight(), touches }
+}
+
+// Rigid ladders can't tell the force of a blow, so this has only the weight.
+pub fn Diagram.jolted(motion: Motion) -> Diagram {
+  Diagram { posture: :jolted, center: motion.center(), weight: motion.body.weight(), touches: [] }
 }
 
 pub fn Diagram.touch(self, joint: Joint, face: Face) -> Touch? {

@@ -16,8 +16,15 @@ fn flight(take film: Film) -> Flight {
   Flight { film, beats, wall_pushes }
 }
 
-// The forces to show at one moment.
-pub fn Flight.diagram(self, frame: Size) -> Diagram { Diagram(@film.at(frame).motion) }
+// The forces to show at one moment. Those of a ladder that has come to rest are worked out from
+// later steps, so the jolt that stopped it isn't in them.
+pub fn Flight.diagram(self, frame: Size) -> Diagram {
+  shot = @film.at(frame)
+  plain = Diagram(shot.motion)
+  has_come_to_rest =
+    plain.posture != :moving and @beats.any(it => it.event == :stopped and it.frame <= frame)
+  if shot.has_jolt and not has_come_to_rest { Diagram.jolted(shot.motion) } else { plain }
+}
 
 // At rest it's the push that the arrows show, since the simulation's own may be leftover strain.
 fn wall_push(frame: Frame) -> F64 {

@@ -20,6 +20,7 @@ pub data Frame {
   // What has happened since the frame before.
   is_kicked: Bool = false,
   knocks: List<Touch> = [],
+  has_jolt: Bool = false,
   // How high the top was when its wall last pushed it, if it did. The pose is too coarse for that.
   push_height: F64? = none,
   // The push that the wall kept up on the top all through the frame. Any jolt, however soft, is
@@ -47,11 +48,12 @@ fn wall_push(motion: Motion) -> F64 { motion.touch(:top, :wall)?.reaction.push e
 fn Frame.next(self, is_kicked: Bool) -> Frame {
   claim result.goes_with(@motion) and result.is_kicked == is_kicked
 
-  var next = Frame { ..self, is_kicked, knocks: [], push_height: none, steady_push: F64.infinity() }
+  var next = Frame { motion: @motion, pose: @pose, is_kicked, steady_push: F64.infinity() }
   if is_kicked { next.motion.kick() }
   for _ in 0..steps_per_second / frames_per_second {
     next.motion.step()
     next.knocks.append(next.motion.touches.filter(touch => touch.knock > 0.0))
+    if next.motion.is_jolted { next.has_jolt = true }
     if next.motion.touch(:top, :wall) is some(touch) { next.push_height = touch.point.y }
     next.steady_push = min(next.steady_push, wall_push(next.motion))
   }

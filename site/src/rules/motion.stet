@@ -20,6 +20,9 @@ const nearby = 0.08
 // A joint that arrives slower than this settles, and doesn't knock or bounce.
 const softest_knock = 0.5
 
+// One that arrives faster than this still gives the ladder a jolt.
+const softest_jolt = 0.01
+
 // The forces on a ladder that has just stopped have settled after this many steps.
 const settling_steps = 5
 
@@ -85,6 +88,8 @@ pub type Motion {
   searches: Searches = Searches(),
   // Only the surfaces that pushed in the latest step are here.
   pub readonly touches: List<Touch> = [],
+  // Whether one of them met a joint that was coming at it, which makes all their forces meaningless.
+  pub readonly is_jolted: Bool = false,
 }
   claim every touch in @touches { is_lawful(touch, @room, @side) }
 
@@ -164,12 +169,25 @@ pub fn Motion.step(edit self) {
     touches[i].slide = constraint.along.excess(velocity)
   }
 
+  pushes = touches.filter(touch => touch.reaction.grip != :apart)
+  @is_jolted = pushes.any(touch => @is_arriving(touch))
   @trend = if has_knock { Coordinates {} } else { velocity - @velocity }
   @velocity = velocity
   @searches = searches
   @place += velocity * step_seconds
-  @touches = touches.filter(touch => touch.reaction.grip != :apart)
+  @touches = pushes
   if @is_being_kicked() { @boot_steps_left -= 1 }
+}
+
+// Whether a joint that's pushed in the coming step is arriving at its surface. One that's too slow
+// to knock closes its gap in one step and stops in the next, and both count. This goes by how far
+// the joint travels, since one that rests on a surface has some speed just from the ladder's swing.
+fn Motion.is_arriving(self, touch: Touch) -> Bool {
+  gap = touch.face.gap(touch.point)
+  last_point = @body.lever(touch.joint, @place - @velocity * step_seconds, @velocity).point
+  last_travel = touch.face.gap(last_point) - gap
+  next_travel = if @touch(touch.joint, touch.face) is none { gap } else { 0.0 }
+  touch.knock > 0.0 or max(last_travel, next_travel) > softest_jolt * step_seconds
 }
 
 fn Motion.boot_load(self) -> Coordinates {

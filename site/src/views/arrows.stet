@@ -7,7 +7,7 @@ import ../rules/scene { Side }
 import ../rules/sketch { Camera, spot }
 import ./words
 
-// In meters of arrow. A knock is hundreds of times the weight, and is cut short.
+// In meters of arrow. A force that's far more than the weight is cut short.
 const weight_length = 1.1
 const longest = 1.6
 const shortest = 0.02
