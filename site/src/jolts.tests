@@ -1,5 +1,5 @@
 // What the foot's card and the arrows show as a ladder strikes a wall or the floor.
-import test_tabs { BrowserTab, css, open_tab }
+import test_tabs { BoundingBox, BrowserTab, css, open_tab, wait }
 import ./helpers { card, labels, open_scene }
 import ./rules/film { Film }
 import ./rules/scene { Ladder, Room }
@@ -102,4 +102,24 @@ test "a ladder that's stood up from a jolt shows its forces again" {
   expect_jolt_at(tab, 277, "231 N")
   tab.click("Stand up")
   expect (card(tab), labels(tab)) == held
+}
+
+fn places_of_cards(tab: BrowserTab, moment: Int) -> List<BoundingBox> {
+  wind(tab, moment)
+  top = tab.bounding_box(css("main")).y
+  tab.bounding_boxes(css(".notebook > section")).map(it => BoundingBox { ..it, y: it.y - top })
+}
+
+test "the cards stay where they are as a fall plays through a jolt, on any screen" {
+  set_time_limit(120s)
+  (lesson, button, jolt) = each(("First kick", "Kick", 277), ("Paint race", "Let go", 218))
+  tab = open_tab("/")
+  tab.click(lesson)
+  start(tab, button)
+  for width in [1280, 700, 390, 320] {
+    tab.resize(width, 800)
+    wait(100ms)
+    before = places_of_cards(tab, jolt - 1)
+    for moment in [jolt, jolt + 1, 790] { expect places_of_cards(tab, moment) == before }
+  }
 }

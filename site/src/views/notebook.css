@@ -14,6 +14,10 @@ h2, p, dl, dd { margin: 0 }
 .law { font-size: 0.85rem }
 .blank { margin: auto; padding-block: 2.6rem; max-width: 16em; text-align: center }
 
+/* There's room for the figures, the gauge and two lines of verdict, so that a jolt moves nothing. */
+.reading { flex: auto; display: flex; flex-direction: column; gap: 0.5rem; min-height: calc(5lh + 2rem) }
+.reading .blank { padding-block: 0 }
+
 dl { display: grid; gap: 0.2rem }
 dl > div { display: flex; justify-content: space-between }
 dd { font-variant-numeric: tabular-nums }

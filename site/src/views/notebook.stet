@@ -22,13 +22,15 @@ pub view Notebook() {
         </small>
       </h2>
       <p class="law">"It slips only when the sideways force is more than friction can give."</p>
-      if session.diagram.posture == :jolted {
-        <p class="blank">"A jolt! It's over too quickly to measure."</p>
-      } else if session.diagram.touch(:foot, :floor) is some(touch) {
-        <Grip touch={touch} lies_flat={session.diagram.posture == :flat}/>
-      } else {
-        <p class="blank">"The foot is off the floor."</p>
-      }
+      <div class="reading">
+        if session.diagram.posture == :jolted {
+          <p class="blank">"A jolt! It's over too quickly to measure."</p>
+        } else if session.diagram.touch(:foot, :floor) is some(touch) {
+          <Grip touch={touch} lies_flat={session.diagram.posture == :flat}/>
+        } else {
+          <p class="blank">"The foot is off the floor."</p>
+        }
+      </div>
     </section>
     <section class="wall">
       <h2>"The wall{whose}"</h2>

@@ -7,6 +7,20 @@ li { display: grid; grid-template-columns: 3.2em 1fr; margin-block: 0 0.25em; li
 .parting { color: var(--real) }
 b { color: var(--timber) }
 
+/* On a phone the notes are above the cards, so unseen lines keep the room that they'll grow into. */
+@media (width < 40rem) {
+  .told { display: grid }
+  .told::before, ol { grid-area: 1 / 1 }
+
+  .told::before {
+    content: attr(data-longest);
+    visibility: hidden;
+    white-space: pre-line;
+    padding-inline-start: 5em;
+    line-height: 1.6;
+  }
+}
+
 /* With room enough, the notes lie over the board, on the side that has no ladder. */
 @media (width >= 40rem) {
   .notes {

@@ -9,7 +9,8 @@ import ./words
 const most_lines = 7
 
 pub view Notes() {
-  is_crowded = session.ladders.size > 1
+  live is_crowded = session.ladders.size > 1
+  live tale = whole_tale(@is_crowded)
 
   <div
     class="notes"
@@ -18,17 +19,19 @@ pub view Notes() {
     class.on-right={session.ladders.all(it => it.side == :left)}
   >
     if session.is_free {
-      <ol aria-live="polite">
-        for (index, beat) in told_so_far(is_crowded)
-            key "{index} {beat.frame} {sentence(beat.event)}" {
-          <li class.parting={beat.event is :parted(_)}>
-            <span class="when">{words.time(beat.frame)}</span>
-            <span>
-              if is_crowded { <Name index={index}/> } {sentence(beat.event)}
-            </span>
-          </li>
-        }
-      </ol>
+      <div class="told" data-longest={longest_lines(@tale)}>
+        <ol aria-live="polite">
+          for (index, beat) in told_so_far(@tale)
+              key "{index} {beat.frame} {sentence(beat.event)}" {
+            <li class.parting={beat.event is :parted(_)}>
+              <span class="when">{words.time(beat.frame)}</span>
+              <span>
+                if @is_crowded { <Name index={index}/> } {sentence(beat.event)}
+              </span>
+            </li>
+          }
+        </ol>
+      </div>
     } else {
       <Forecast/>
     }
@@ -40,18 +43,28 @@ view Name(index: Size) {
 }
 
 // With several ladders, only the beats that are worth comparing are told.
-fn told_so_far(is_crowded: Bool) -> List<(Size, Beat)> {
+fn whole_tale(is_crowded: Bool) -> List<(Size, Beat)> {
   fall = session.board.fall else return []
   var told = List<(Size, Beat)>()
   for index, flight in fall.flights {
     for beat in flight.beats {
       is_minor = beat.event is :kicked | :slipped | :returned | :stopped | :cut_off
-      if beat.frame <= session.frame and not (is_crowded and is_minor) { told.push((index, beat)) }
+      if not (is_crowded and is_minor) { told.push((index, beat)) }
     }
   }
 
-  told.sort_by(it => it.1.frame)
+  told.sorted_by(it => it.1.frame)
+}
+
+fn told_so_far(tale: [(Size, Beat)]) -> List<(Size, Beat)> {
+  told = tale.filter(it => it.1.frame <= session.frame)
   told[max(0, told.size - most_lines)..]
+}
+
+// No moment of the fall needs more room than these would.
+fn longest_lines(tale: [(Size, Beat)]) -> Text {
+  lines = tale.map(it => sentence(it.1.event)).sorted_by(line => -line.size)
+  lines[..min(lines.size, most_lines)].join("\n")
 }
 
 table sentence(event: Event) -> Text {
