@@ -1,6 +1,7 @@
 // A free run of every ladder in a scene, on one clock.
 import ./diagram { Diagram }
 import ./film { Film, Frame }
+import ./motion { is_lawful }
 import ./scene { Scene }
 import ./story { Beat }
 
@@ -19,6 +20,23 @@ fn flight(take film: Film) -> Flight {
 // The forces to show at one moment. Those of a ladder that has come to rest are worked out from
 // later steps, so the jolt that stopped it isn't in them.
 pub fn Flight.diagram(self, frame: Size) -> Diagram {
+  spec moment = @film.at(frame)
+  spec is_over = any it in @beats { it.event == :stopped and it.frame <= frame }
+
+  // A moment with a jolt shows no force from a surface, unless the ladder has come to rest.
+  claim if moment.has_jolt and not is_over { result.posture == :jolted }
+  claim if result.posture == :jolted { result.touches.is_empty() }
+  claim if moment.has_jolt { result.posture != :moving }
+
+  // No other moment hides anything, and the weight is always there.
+  claim if not moment.has_jolt { result.posture != :jolted }
+  claim result.posture == :jolted or identical(result, Diagram(moment.motion))
+  claim if is_over and Diagram(moment.motion).posture != :moving { result.posture != :jolted }
+  claim identical(result.weight, moment.motion.body.weight())
+
+  // Whatever is shown is a push, with friction within its own surface's limit.
+  claim every touch in result.touches { is_lawful(touch, moment.motion.room, moment.motion.side) }
+
   shot = @film.at(frame)
   plain = Diagram(shot.motion)
   has_come_to_rest =

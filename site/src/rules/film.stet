@@ -48,6 +48,9 @@ fn wall_push(motion: Motion) -> F64 { motion.touch(:top, :wall)?.reaction.push e
 fn Frame.next(self, is_kicked: Bool) -> Frame {
   claim result.goes_with(@motion) and result.is_kicked == is_kicked
 
+  // A frame that ends in a jolt has one, and so does one with a knock in any of its steps.
+  claim if result.motion.is_jolted or not result.knocks.is_empty() { result.has_jolt }
+
   var next = Frame { motion: @motion, pose: @pose, is_kicked, steady_push: F64.infinity() }
   if is_kicked { next.motion.kick() }
   for _ in 0..steps_per_second / frames_per_second {

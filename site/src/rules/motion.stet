@@ -88,7 +88,7 @@ pub type Motion {
   searches: Searches = Searches(),
   // Only the surfaces that pushed in the latest step are here.
   pub readonly touches: List<Touch> = [],
-  // Whether one of them met a joint that was coming at it, which makes all their forces meaningless.
+  // Whether one of them met a joint that was coming at it. If so, their forces measure nothing.
   pub readonly is_jolted: Bool = false,
 }
   claim every touch in @touches { is_lawful(touch, @room, @side) }
@@ -146,6 +146,7 @@ pub fn Motion.is_being_kicked(self) -> Bool { @boot_steps_left > 0 }
 
 pub fn Motion.step(edit self) {
   claim identical(@body, old @body) and @room == old @room and @side == old @side
+  claim @is_jolted or every touch in @touches { not (touch.knock > 0.0) }
 
   var touches = @approaches()
   has_knock = touches.any(touch => touch.knock > 0.0)

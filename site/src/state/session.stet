@@ -42,6 +42,7 @@ pub live shots: List<Frame> = if @is_free and @board.fall is some(fall) {
 // The ladder that the panels are about.
 pub var selected: Size = 0
 pub live ladder = @ladders[@selected]
+
 pub live diagram = if @is_free and @board.fall is some(fall) {
   fall.flights[@selected].diagram(@frame)
 } else {
