@@ -185,10 +185,14 @@ pub fn Motion.step(edit self) {
 // the joint travels, since one that rests on a surface has some speed just from the ladder's swing.
 fn Motion.is_arriving(self, touch: Touch) -> Bool {
   gap = touch.face.gap(touch.point)
-  last_point = @body.lever(touch.joint, @place - @velocity * step_seconds, @velocity).point
-  last_travel = touch.face.gap(last_point) - gap
-  next_travel = if @touch(touch.joint, touch.face) is none { gap } else { 0.0 }
-  touch.knock > 0.0 or max(last_travel, next_travel) > softest_jolt * step_seconds
+  travel = if @touch(touch.joint, touch.face) is some(last) {
+    touch.face.gap(last.point) - gap
+  } else {
+    last_point = @body.lever(touch.joint, @place - @velocity * step_seconds, @velocity).point
+    max(touch.face.gap(last_point) - gap, gap)
+  }
+
+  touch.knock > 0.0 or travel > softest_jolt * step_seconds
 }
 
 fn Motion.boot_load(self) -> Coordinates {
