@@ -68,6 +68,19 @@ pub fn Fall.kicked_at(self, frame: Size) -> Fall {
   Fall { scene: @scene, flights: @flights.map(it => flight(it.film.kicked_at(frame))) }
 }
 
+pub fn Fall.with_kicks(scene: Scene, kicks: [Size]) -> Fall {
+  claim identical(result.scene, scene)
+
+  flights = scene.ladders.map(ladder => flight(Film.with_kicks(ladder, scene.room, kicks)))
+  Fall { scene, flights }
+}
+
+// The frame of each kick, in order. Every ladder gets them all, so the first can speak for the
+// rest.
+pub fn Fall.kicks(self) -> List<Size> {
+  @flights[0].beats.filter(it => it.event == :kicked).map(it => it.frame)
+}
+
 pub fn Fall.last_frame(self) -> Size { @flights.map(it => it.film.last_frame()).max() else 0 }
 
 pub fn Fall.has_leaner(self, frame: Size) -> Bool {

@@ -18,6 +18,43 @@ test "each ladder falls as it would alone, and gets every kick" {
   }
 }
 
+test "a kick takes away those at its own moment and later, and the rest give the same fall again" {
+  // The steep ladder's film has ended by frame 700, so that kick follows a pause.
+  (frames, kicks): (List<Size>, List<Size>) = each(
+    ([], []),
+    ([0], [0]),
+    ([0, 1, 2], [0, 1, 2]),
+    ([120, 120], [120]),
+    ([30, 700, 90], [30, 90]),
+    ([0, 700], [0, 700]),
+  )
+  var fall = fall_of([steep, shallow], false)
+  for frame in frames { fall = fall.kicked_at(frame) }
+  expect fall.kicks() == kicks and Fall.with_kicks(fall.scene, kicks) == fall
+}
+
+test "a kick that comes after a gliding ladder's recording has run out is given again too" {
+  glider = Ladder { length: 250, lean: 20 }
+  fall = Fall(Scene { room: Room {}, ladders: [glider] }, false)
+  expect fall.flights[0].beats.last()?.event == :cut_off
+  expect Fall.with_kicks(fall.scene, [2500]) == fall.kicked_at(2500)
+}
+
+type KickFrame = Int where 0 <= it <= 600
+type KickFrames = List<KickFrame> where it.size <= 3
+
+test "any fall can be had again from its scene and its kicks" (
+  ladder: Ladder,
+  room: Room,
+  is_kicked: Bool,
+  frames: KickFrames,
+) {
+  set_time_limit(120s)
+  var fall = Fall(Scene { room, ladders: [ladder] }, is_kicked)
+  for frame in frames { fall = fall.kicked_at(frame) }
+  expect Fall.with_kicks(fall.scene, fall.kicks()) == fall
+}
+
 test "it's a standstill only if every ladder stands" {
   expect fall_of([steep, steep], false).is_standstill()
   expect not fall_of([steep, shallow], false).is_standstill()

@@ -8,6 +8,7 @@ pub const frames_per_second = 240
 
 // A ladder can glide on ice for minutes, so the recording stops this long after the last kick.
 pub const longest_seconds = 10
+const longest_frames = longest_seconds * frames_per_second
 
 // It goes on for this many frames after the ladder has come to rest, to be sure that it has.
 const resting_frames = resting_steps * frames_per_second / steps_per_second
@@ -106,15 +107,34 @@ pub fn Film.kicked_at(self, frame: Size) -> Film {
   Film { frames: recorded(frames, true) }
 }
 
-fn recorded(take frames: List<Frame>, is_kicked: Bool) -> List<Frame> {
-  require frames.size >= 1
+// The run that comes of a kick at each of these frames, which are in order. It's what `kicked_at`
+// would make of them one by one, but each stretch is only recorded as far as the next kick.
+pub fn Film.with_kicks(ladder: Ladder, room: Room, kicks: [Size]) -> Film {
+  claim result.is_of(ladder, room)
+
+  var frames: List<Frame> = [Frame.first(ladder, room)], is_kicked = false
+  for kick in kicks {
+    if kick >= frames.size {
+      wanted = kick + 1 - frames.size
+      frames = recorded(frames, is_kicked, most: min(wanted, longest_frames))
+    }
+
+    while frames.size <= kick { frames.push(frames[frames.size - 1]) }
+    is_kicked = true
+  }
+
+  Film { frames: recorded(frames, is_kicked) }
+}
+
+fn recorded(take frames: List<Frame>, is_kicked: Bool, most: Int = longest_frames) -> List<Frame> {
+  require frames.size >= 1, most >= 1
   proved require every frame in frames { frame.goes_with(frames[0].motion) }
   claim result.size > old frames.size and result[old frames.size].is_kicked == is_kicked
   claim every i, frame in old frames { identical(result[i], frame) }
   claim every frame in result { frame.goes_with(result[0].motion) }
 
   var still_for = 0
-  for i in 0..longest_seconds * frames_per_second {
+  for i in 0..most {
     next = frames[frames.size - 1].next(is_kicked and i == 0)
     still_for = if next.motion.is_still() and not next.motion.is_being_kicked() {
       still_for + 1
