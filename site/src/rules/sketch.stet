@@ -1,6 +1,6 @@
 // From meters to the drawing, whose unit is a millimeter and whose y runs down from the floor.
 import vectors { vec2 }
-import ./pose { Point }
+import ./pose { Point, distance_to_segment }
 import ./scene { Side, room_width }
 
 // The part of the drawing that the board shows.
@@ -62,6 +62,32 @@ pub fn line(spots: [Point]) -> Text {
 }
 
 pub fn curve(side: Side, points: [Point]) -> Text { line(points.map(point => spot(side, point))) }
+
+// A thinned line strays no more than this many meters, which is a fraction of a pixel.
+const thinning = 0.001
+
+// The points that a line's shape needs, with both of its ends. A stretch is split at the point
+// that's farthest from its chord, until none is far.
+pub fn thinned(points: [Point]) -> List<Point> {
+  if points.size <= 2 { return points }
+  var needed: List<Point> = [points[0]], from = 0, ends: List<Int> = [points.size - 1]
+  while ends.pop() is some(to) {
+    var farthest = to, most = thinning
+    for i in from + 1..to {
+      distance = distance_to_segment(points[i], points[from], points[to])
+      if distance > most { (farthest, most) = (i, distance) }
+    }
+
+    if farthest == to {
+      needed.push(points[to])
+      from = to
+    } else {
+      ends.extend([to, farthest])
+    }
+  }
+
+  needed
+}
 
 expect curve(:left, [vec2(1.0, 0.0), vec2(0.0, 2.5)]) == "M1000 0L0 -2500"
 expect curve(:right, [vec2(1.0, 0.0), vec2(0.0, 2.5)]) == "M7000 0L8000 -2500"
