@@ -3,7 +3,7 @@ import json
 import test_tabs { BrowserTab, css, open_blank_tab, role }
 import vectors { Vec2, vec2 }
 import ./rules/scene { Ladder, Room, Scene }
-import ./state/course { Saved }
+import ./state/saves { Saved }
 
 pub fn open_scene(room: Room, ladders: List<Ladder>) -> BrowserTab {
   tab = open_blank_tab()

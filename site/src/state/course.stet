@@ -1,36 +1,17 @@
-// Which lesson is open, and the board that each tab keeps across a reload.
-import json { Json }
-import storage
+// Which lesson is open, and the way back from a change that loses her work.
 import widgets/toasts
 import ../rules/lessons { Lesson, scene_of }
 import ../rules/scene { Scene }
 import ./display
+import ./saves { Saved }
 import ./session
 
-pub data Saved { lesson: Lesson = :first_kick, scene: Scene? = none }
-pub Saved is Json
+pub var lesson = saves.opening().lesson
 
-// This tab's board, and the one that was changed last in any tab. They're only read as the page
-// opens, so that another tab can't move a ladder in mid-lesson.
-live own = storage.slot("tab-board", Saved {}, area: :session)
-live latest = storage.slot("board", Saved {})
-
-fn opening() -> Saved { @own.found else @latest.value }
-
-pub var lesson = opening().lesson
-
-pub fn opening_scene() -> Scene { opening().scene else scene_of(opening().lesson) }
-
-var has_opened = false
-
-// A tab makes the board its own as soon as it opens, but that isn't a change.
 task save {
   restart on @lesson, session.board.scene
 
-  now = Saved { lesson: @lesson, scene: session.board.scene }
-  @own.set(now)
-  if @has_opened { @latest.set(now) }
-  @has_opened = true
+  saves.write(Saved { lesson: @lesson, scene: session.board.scene })
 }
 
 task suit_lesson {

@@ -4,8 +4,8 @@ import ../rules/diagram { Diagram }
 import ../rules/film { Frame, frames_per_second }
 import ../rules/scene { Lean, Scene, upright }
 import ../rules/sketch { Camera }
-import ./course
 import ./display
+import ./saves
 import ./sound
 
 // In tenths of a degree a second.
@@ -13,7 +13,7 @@ const tour_speed = 420.0
 
 const slow_pace = 0.25
 
-pub var board = Board(course.opening_scene())
+pub var board = Board(saves.opening_scene())
 pub live room = @board.scene.room
 pub live ladders = @board.scene.ladders
 
