@@ -7,6 +7,7 @@ import widgets/tooltips
 import ./state/sound
 import ./views/controls { Controls }
 import ./views/help
+import ./views/kept_table { KeptFalls }
 import ./views/lessons { LessonPicker, Prompt }
 import ./views/notebook { Notebook }
 import ./views/notes { Notes }
@@ -46,6 +47,7 @@ view Page() {
       <Tray/>
     </div>
     <Setup/>
+    <KeptFalls/>
     <Notebook/>
     <help.Help/>
     <tooltips.Tooltips/>

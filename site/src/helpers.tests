@@ -1,6 +1,6 @@
 // Opens the page on a scene, and reads its drawing back, in meters from the room's left corner.
 import json
-import test_tabs { BrowserTab, css, open_blank_tab, role }
+import test_tabs { BrowserTab, css, open_blank_tab, open_tab, role }
 import vectors { Vec2, vec2 }
 import ./rules/scene { Ladder, Room, Scene }
 import ./state/saves { Saved }
@@ -64,3 +64,37 @@ pub fn is_at(point: Vec2<F64>, x: F64, y: F64) -> Bool { (point - vec2(x, y)).le
 pub fn card(tab: BrowserTab) -> List<Text> { tab.texts(css(".foot dd, .foot .gauge + p")) }
 
 pub fn labels(tab: BrowserTab) -> List<Text> { tab.texts(css(".forces text")) }
+
+// The nine cells of each row in the table of kept falls.
+pub fn kept_rows(tab: BrowserTab) -> List<List<Text>> {
+  cells = tab.texts(css(".kept-falls tbody td"))
+  List.filled_by(cells.size / 9, i => cells[i * 9..i * 9 + 9])
+}
+
+// Each row's name and figures, as in "1: 75.0°, 3.86 m, …".
+pub fn kept_figures(tab: BrowserTab) -> List<Text> {
+  kept_rows(tab).map(row => "{row[0]}: {row[2..].join(", ")}")
+}
+
+pub fn open_lesson(title: Str) -> BrowserTab {
+  tab = open_tab("/")
+  tab.set_frame_rate(20)
+  tab.click(title)
+  tab
+}
+
+pub fn click_each(tab: BrowserTab, buttons: [Str]) {
+  for button in buttons { tab.click(button) }
+}
+
+// The lean is in tenths of a degree.
+pub fn keep_from(tab: BrowserTab, lean: Int) {
+  tab.type("Lean", "{lean}")
+  click_each(tab, ["Let go", "Keep"])
+}
+
+// Why Keep is off, or none if it's on.
+pub fn refusal(tab: BrowserTab) -> Text? {
+  if tab.is_enabled("Keep") { return none }
+  tab.texts(css("#keep-verdict")).join("")
+}

@@ -1,5 +1,7 @@
 // The buttons under the board, and the timeline of the free run.
 import icons { Icon }
+import ../rules/shelf { Verdict }
+import ../state/keeping
 import ../state/session
 import ./words
 
@@ -19,7 +21,39 @@ pub view Controls() {
       <button class="ghost" on.click={session.wipe()}><Icon name={icons.eraser}/>"Wipe"</button>
     </div>
     <Timeline/>
+    <Keep/>
   </div>
+}
+
+view Keep() {
+  <div class="keep">
+    <button
+      class="small"
+      aria-describedby="keep-verdict"
+      disabled={keeping.verdict is not :room_at(_)}
+      on.click={keeping.keep()}
+    >
+      <Icon name={icons.pin}/>"Keep"
+    </button>
+    <p>
+      <span id="keep-verdict" role="status">{explain(keeping.verdict)}</span>
+      if not keeping.shelf.entries.is_empty() {
+        <button class="link" on.click={show_kept_falls()}>"See the kept falls"</button>
+      }
+    </p>
+  </div>
+}
+
+table explain(verdict: Verdict) -> Text {
+  :room_at(number) => "Keep this as fall {number}, to compare it."
+  :no_fall => "There's no fall to keep yet."
+  :already_kept(number) => "This is already kept as fall {number}."
+  :full => "Six are kept. Remove one first."
+}
+
+fn show_kept_falls() {
+  Window.focus("kept-falls")
+  Window.scroll_to("kept-falls")
 }
 
 view Timeline() {

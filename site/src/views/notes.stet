@@ -72,7 +72,7 @@ table sentence(event: Event) -> Text {
   :slipped         => "The foot slips."
   :parted(parting) => "It leaves the wall {words.meters(parting.height)} up, at {words.percent(parting.share)} of its starting height."
   :returned        => "It falls back on the wall."
-  :landed(speed)   => "It hits the floor at {speed.to_fixed(1)} m/s."
+  :landed(speed)   => "It hits the floor at {words.speed(speed)}."
   :stood           => "It stays put."
   :stopped         => "It comes to rest."
   :cut_off         => "It's still moving when the recording ends."

@@ -16,6 +16,8 @@ pub fn angle(lean: Lean) -> Text { "{lean / 10}.{lean % 10}°" }
 
 pub fn percent(share: F64) -> Text { "{(share * 100.0).to_fixed(0)}%" }
 
+pub fn speed(meters_a_second: F64) -> Text { "{meters_a_second.to_fixed(1)} m/s" }
+
 pub fn newtons(force: F64) -> Text { "{force.to_fixed(0)} N" }
 
 pub fn friction(roughness: Roughness) -> Text { (F64(roughness) / 100.0).to_fixed(2) }

@@ -1,0 +1,40 @@
+// The table of kept falls.
+import extra/data_table
+import ../state/keeping
+import ./rows { Figure, rows_of }
+
+pub view KeptFalls() {
+  if keeping.shelf.entries.is_empty() { return }
+
+  <section id="kept-falls" class="kept-falls" tabindex="-1" aria-labelledby="kept-title">
+    <header>
+      <h2 id="kept-title">"Kept falls"</h2>
+    </header>
+    <KeptTable/>
+  </section>
+}
+
+fn columns() -> List<data_table.Column> {
+  [
+    data_table.column("name", "Fall", sortable: false),
+    data_table.column("setup", "Set-up", sortable: false, cell_class: "wrap"),
+  ]
+    + Figure.all.map(it => {
+      data_table.column(it.name, it.heading, sortable: false, numeric: true, has_data: false)
+    })
+}
+
+view KeptTable() {
+  live kept_rows = rows_of(keeping.shelf)
+  live table = data_table.table(@kept_rows, row => row.name, columns())
+
+  <data_table.Table table={@table} label="Kept falls">
+    view cell(row, field) {
+      if Figure.from_name(field) is some(figure) {
+        {row.figures.get(figure) else "–"}
+      } else {
+        "{@table.cell_text(row, field)}"
+      }
+    }
+  </data_table.Table>
+}
