@@ -23,6 +23,14 @@ section { padding: 0.75rem 0.9rem; border-radius: 12px; background: var(--panel)
 .ladder-1 { --timber: #e2735f }
 .ladder-2 { --timber: #a9bccd }
 
+/* Kept falls are in deeper colors than any chalk. */
+.kept-1 { --kept: #ff6b61 }
+.kept-2 { --kept: #3fa9ff }
+.kept-3 { --kept: #4cc850 }
+.kept-4 { --kept: #e0b400 }
+.kept-5 { --kept: #d672f5 }
+.kept-6 { --kept: #12c9c0 }
+
 main {
   display: grid;
   /* The board is as wide as it can be while its controls still fit in the window. */

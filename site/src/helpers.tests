@@ -98,3 +98,13 @@ pub fn refusal(tab: BrowserTab) -> Text? {
   if tab.is_enabled("Keep") { return none }
   tab.texts(css("#keep-verdict")).join("")
 }
+
+// How many traces are drawn of each kept fall, from 1 to 6.
+pub fn kept_traces(tab: BrowserTab) -> List<Int> {
+  List.filled_by(6, i => tab.count(css(".blackboard .kept-{i + 1} .trace")))
+}
+
+pub fn ticks(tab: BrowserTab) -> List<Bool> {
+  numbers = kept_rows(tab).filter(row => not row[0].ends_with("B") and not row[0].ends_with("C"))
+  numbers.map(row => tab.is_checked("Draw fall {row[0].first_bytes(1)}"))
+}

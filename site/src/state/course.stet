@@ -3,6 +3,7 @@ import widgets/toasts
 import ../rules/lessons { Lesson, scene_of }
 import ../rules/scene { Scene }
 import ./display
+import ./keeping
 import ./saves { Saved }
 import ./session
 
@@ -36,6 +37,7 @@ fn restore(wanted: Snapshot) {
 pub fn open(next: Lesson) {
   before = snapshot()
   restore(Snapshot { lesson: next, scene: scene_of(next) })
+  keeping.untick_all()
   if before.has_own_work() {
     offer_undo("The board was cleared for “{next.title}”.", before)
   }

@@ -5,6 +5,7 @@ import ../rules/film { Frame, frames_per_second }
 import ../rules/scene { Lean, Scene, upright }
 import ../rules/sketch { Camera }
 import ./display
+import ./keeping
 import ./saves
 import ./sound
 
@@ -154,6 +155,7 @@ fn clatter(after: Size, up_to: Size) {
 pub fn wipe() {
   stand_up()
   @board.wipe()
+  keeping.untick_all()
 }
 
 // Changes the scene. If that rubs out the free run, the ladders are back in hand, unless they had

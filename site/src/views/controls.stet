@@ -45,10 +45,10 @@ view Keep() {
 }
 
 table explain(verdict: Verdict) -> Text {
-  :room_at(number) => "Keep this as fall {number}, to compare it."
-  :no_fall => "There's no fall to keep yet."
+  :room_at(number)      => "Keep this as fall {number}, to compare it."
+  :no_fall              => "There's no fall to keep yet."
   :already_kept(number) => "This is already kept as fall {number}."
-  :full => "Six are kept. Remove one first."
+  :full                 => "Six are kept. Remove one first."
 }
 
 fn show_kept_falls() {

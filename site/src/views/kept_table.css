@@ -2,6 +2,10 @@
 header { display: flex; align-items: center; justify-content: space-between }
 h2 { margin: 0; font: italic 600 1.2rem var(--font-heading) }
 
+.name { display: flex; align-items: center; gap: 0.25rem }
+.name label { display: grid; grid-template-columns: 1.5rem 1.7rem; align-items: center; gap: 0; font-size: 1rem }
+.name b { grid-column: 2; color: var(--kept) }
+
 .kept-falls :global(:is(div, table, thead, tbody, tr, th, td)) { background: none }
 .kept-falls :global(table) { min-width: 0; table-layout: auto }
 .kept-falls :global(:is(th, td)) { height: auto; padding: 0.3rem 0.4rem; font-size: 0.85rem }

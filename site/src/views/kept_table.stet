@@ -1,7 +1,7 @@
 // The table of kept falls.
 import extra/data_table
 import ../state/keeping
-import ./rows { Figure, rows_of }
+import ./rows { Figure, Row, rows_of }
 
 pub view KeptFalls() {
   if keeping.shelf.entries.is_empty() { return }
@@ -32,9 +32,30 @@ view KeptTable() {
     view cell(row, field) {
       if Figure.from_name(field) is some(figure) {
         {row.figures.get(figure) else "–"}
+      } else if field == "name" {
+        <Name row={row}/>
       } else {
-        "{@table.cell_text(row, field)}"
+        {row.setup}
       }
     }
   </data_table.Table>
+}
+
+// A fall's controls are in the row of its first ladder.
+view Name(row: Row) {
+  number = row.number
+
+  <div class="name kept-{number}">
+    <label>
+      if row.index == 0 {
+        <input
+          type="checkbox"
+          aria-label="Draw fall {number}"
+          checked={keeping.shelf.entries.get(number)?.is_ticked else false}
+          on.change={keeping.tick(number, checked)}
+        />
+      }
+      <b>{row.name}</b>
+    </label>
+  </div>
 }

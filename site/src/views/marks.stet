@@ -23,13 +23,13 @@ pub view Marks(index: Size, ladder: Ladder) {
   </g>
 }
 
-// The same marks, mirrored in the wall and in the floor.
-pub view Reflections(index: Size, side: Side) {
+// The group of marks that has this name, mirrored in the wall and in the floor.
+pub view Reflections(marks: Str, side: Side) {
   corner = sketch.spot(side, vec2(0.0, 0.0)).x
 
   for (across, down) in [(-1, 1), (1, -1), (-1, -1)] key (across, down) {
     <use
-      href="#marks-{index}"
+      href="#marks-{marks}"
       transform="translate({corner}) scale({across} {down}) translate({-corner})"
     />
   }

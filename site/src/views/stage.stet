@@ -5,6 +5,7 @@ import ../state/hand
 import ../state/session
 import ./effects { Effects }
 import ./forces { Forces }
+import ./kept_marks { KeptMarks, KeptNumbers }
 import ./ladder
 import ./marks { Equation, Marks, Reflections }
 import ./room
@@ -38,10 +39,11 @@ pub view Stage() {
 
 view Scenery() {
   <room.Surfaces room={session.room} has_labels={not display.shows(:star)}/>
+  <KeptMarks star_side={if display.shows(:star) { session.ladder.side } else { none }}/>
   for index, it in session.ladders key index {
     <Marks index={index} ladder={it}/>
     if display.shows(:star) and it.side == session.ladder.side {
-      <Reflections index={index} side={it.side}/>
+      <Reflections marks="{index}" side={it.side}/>
     }
   }
   if display.shows(:guided) { <Equation ladder={session.ladder}/> }
@@ -51,6 +53,7 @@ view Scenery() {
       <Effects index={index} side={session.ladders[index].side}/>
     }
   }
+  <KeptNumbers/>
   if display.shows(:forces) { <Forces/> }
   <Pointed/>
 }
