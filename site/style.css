@@ -34,7 +34,7 @@ section { padding: 0.75rem 0.9rem; border-radius: 12px; background: var(--panel)
 main {
   display: grid;
   /* The board is as wide as it can be while its controls still fit in the window. */
-  grid-template-columns: minmax(0, max(38rem, (100dvh - 16.7rem) * 5 / 3)) 20.5rem;
+  grid-template-columns: minmax(0, max(38rem, (100dvh - 14.5rem) * 5 / 3)) 20.5rem;
   justify-content: center;
   align-items: start;
   gap: 0.75rem 1.25rem;
