@@ -1,7 +1,7 @@
 // A class that's got ready with one tab for each demonstration.
 import random
-import test_tabs { BrowserTab, css, open_blank_tab, open_tab }
-import ./helpers { is_at, rail, trace_of }
+import test_tabs { BrowserTab, TabStorageArea, css, open_blank_tab, open_tab }
+import ./helpers { click_each, is_at, kept_rows, kept_traces, rail, ticks, trace_of }
 
 with test_tabs
 
@@ -93,6 +93,39 @@ test "a reload brings back the board but not its fall" {
   tab.reload()
   expect tab.count(css(".free .trace")) == 0 and tab.count(css(".guided .trace")) == 4
   expect tab.is_disabled("Time") and is_at(rail(tab)[2], 0.0, 4.402)
+}
+
+test "kept falls and their ticks survive a reload, just as they were" {
+  tab = open_tab("/")
+  click_each(tab, ["Paint race", "Let go", "Keep", "First kick", "Kick", "Keep", "Floor rough"])
+  shown = css(".kept-2 .trace[data-rung='7']")
+  (rows, path) = (kept_rows(tab), tab.attribute(shown, "d"))
+  tab.reload()
+  expect rows.size == 3 and kept_rows(tab) == rows and tab.attribute(shown, "d") == path
+  expect ticks(tab) == [false, true] and kept_traces(tab) == [0, 4, 0, 0, 0, 0]
+}
+
+test "keeping or ticking a fall is a change, and any change passes on that tab's kept falls" {
+  (first, second) = (open_tab("/"), open_tab("/"))
+  click_each(first, ["Kick", "Keep"])
+  expect ticks(open_tab("/")) == [true]
+  second.click("The arch")
+  expect ticks(open_tab("/")).is_empty()
+  first.click("Draw fall 1")
+  third = open_tab("/")
+  expect ticks(third) == [false] and lesson_of(third) == "First kick"
+  second.reload()
+  expect ticks(second).is_empty()
+}
+
+test "a board that was saved before falls could be kept opens with none" {
+  first = open_tab("/")
+  click_each(first, ["Kick", "Keep"])
+  second = open_blank_tab()
+  (area, key) = each((TabStorageArea.local, "board"), (TabStorageArea.session, "tab-board"))
+  second.store(area, key, shared_board)
+  second.visit("/")
+  expect second.value("Lean") == "600" and kept_rows(second).is_empty()
 }
 
 // Whether one of these is a change depends on the board, except that a kick or a layer never is.

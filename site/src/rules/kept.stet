@@ -4,7 +4,7 @@ import json { Json }
 import ./board { Board, Trace }
 import ./fall { Fall, Flight }
 import ./lessons { Lesson }
-import ./scene { Ladder, Room, Rung, Scene, Side }
+import ./scene { Ladder, Room, Rung, Scene, Side, top_rung }
 import ./sketch
 
 // `share` compares the top's height with where it started.
@@ -46,6 +46,10 @@ pub type Kept {
   pub readonly outcomes: List<Outcome>,
 }
   claim @outcomes.size == @scene.ladders.size
+  // Each chalk has exactly one trace, and a bare rung has none.
+  claim every i, it in @outcomes {
+    every rung in 0..=top_rung { it.paths.has(rung) == @scene.ladders[i].chalks.has(rung) }
+  }
 
 pub Kept is Json
 

@@ -10,9 +10,9 @@ import ./session
 pub var lesson = saves.opening().lesson
 
 task save {
-  restart on @lesson, session.board.scene
+  restart on @lesson, session.board.scene, keeping.shelf
 
-  saves.write(Saved { lesson: @lesson, scene: session.board.scene })
+  saves.write(Saved { lesson: @lesson, scene: session.board.scene, shelf: keeping.shelf })
 }
 
 task suit_lesson {

@@ -1,10 +1,11 @@
 // The falls that have been kept.
 import ../rules/kept { Kept, causes_of }
-import ../rules/shelf { Number, Shelf }
+import ../rules/shelf { Number }
 import ./course
+import ./saves
 import ./session
 
-pub var shelf = Shelf()
+pub var shelf = saves.opening().shelf
 
 live own_causes = session.board.fall.map(fall => causes_of(fall))
 pub live verdict = @shelf.verdict(@own_causes)

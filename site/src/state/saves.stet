@@ -3,8 +3,9 @@ import json { Json }
 import storage
 import ../rules/lessons { Lesson, scene_of }
 import ../rules/scene { Scene }
+import ../rules/shelf { Shelf }
 
-pub data Saved { lesson: Lesson = :first_kick, scene: Scene? = none }
+pub data Saved { lesson: Lesson = :first_kick, scene: Scene? = none, shelf: Shelf = Shelf() }
 pub Saved is Json
 
 // This tab's board, and the one that was changed last in any tab. They're only read as the page

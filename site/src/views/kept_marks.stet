@@ -20,7 +20,7 @@ pub view KeptMarks(star_side: Side?) {
   if keeping.drawn.is_empty() { return }
 
   for side in Side.all {
-    <g id="marks-kept-{side.name}">
+    <g id="marks-kept-{side.name}" class="wall-marks">
       for number in keeping.drawn {
         fall = keeping.shelf.entries.get(number)?.fall else continue
         for index, ladder in fall.scene.ladders key index {
