@@ -108,3 +108,7 @@ pub fn ticks(tab: BrowserTab) -> List<Bool> {
   numbers = kept_rows(tab).filter(row => not row[0].ends_with("B") and not row[0].ends_with("C"))
   numbers.map(row => tab.is_checked("Draw fall {row[0].first_bytes(1)}"))
 }
+
+pub fn lesson_of(tab: BrowserTab) -> Text {
+  tab.texts(css(".lessons [aria-pressed=true]")).join(", ")
+}

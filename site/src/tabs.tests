@@ -1,11 +1,9 @@
 // A class that's got ready with one tab for each demonstration.
 import random
 import test_tabs { BrowserTab, TabStorageArea, css, open_blank_tab, open_tab }
-import ./helpers { click_each, is_at, kept_rows, kept_traces, rail, ticks, trace_of }
+import ./helpers { click_each, is_at, kept_rows, kept_traces, lesson_of, rail, ticks, trace_of }
 
 with test_tabs
-
-fn lesson_of(tab: BrowserTab) -> Text { tab.texts(css(".lessons [aria-pressed=true]")).join(", ") }
 
 test "a lesson that's opened in a second tab doesn't take the first one's set-up" {
   first = open_tab("/")

@@ -77,6 +77,14 @@ pub fn Board.kick_again(edit self, frame: Size) {
   if @fall is some(fall) { @fall = Frozen.of(fall.kicked_at(frame)) }
 }
 
+// Lets the ladders go, with a kick at each of these frames.
+pub fn Board.replay(edit self, kicks: [Size]) {
+  claim identical(@scene, old @scene)
+  claim @fall is some(fall) and identical(fall.scene, @scene)
+
+  @fall = Frozen.of(Fall.with_kicks(@scene, kicks))
+}
+
 pub fn Board.wipe(edit self) {
   claim @fall is none and every ladder in @scene.ladders { ladder.sweep is none }
 

@@ -2,6 +2,7 @@
 import widgets/toasts
 import ../rules/lessons { Lesson, scene_of }
 import ../rules/scene { Scene }
+import ../rules/shelf { Number }
 import ./display
 import ./keeping
 import ./saves { Saved }
@@ -40,6 +41,16 @@ pub fn open(next: Lesson) {
   keeping.untick_all()
   if before.has_own_work() {
     offer_undo("The board was cleared for “{next.title}”.", before)
+  }
+}
+
+pub fn replay(number: Number) {
+  fall = keeping.shelf.entries.get(number)?.fall else return
+  before = snapshot()
+  restore(Snapshot { lesson: fall.lesson, scene: fall.scene })
+  session.replay(fall.kicks)
+  if before.has_own_work() and before != snapshot() {
+    offer_undo("The board was cleared for fall {number}.", before)
   }
 }
 

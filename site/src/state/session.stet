@@ -107,9 +107,18 @@ pub fn kick() {
 }
 
 fn drop(is_kicked: Bool = false) {
+  @board.let_go(is_kicked)
+  play_from_start()
+}
+
+pub fn replay(kicks: [Size]) {
+  @board.replay(kicks)
+  play_from_start()
+}
+
+fn play_from_start() {
   tour.stop()
   sound.prepare()
-  @board.let_go(is_kicked)
   (@playhead, @stance) = (0.0, :playing)
 }
 

@@ -1,5 +1,8 @@
 // The table of kept falls.
+import icons { Icon }
 import extra/data_table
+import ../rules/shelf { Number }
+import ../state/course
 import ../state/keeping
 import ./rows { Figure, Row, rows_of }
 
@@ -57,5 +60,16 @@ view Name(row: Row) {
       }
       <b>{row.name}</b>
     </label>
+    if row.index == 0 {
+      <button class="ghost small" aria-label="Replay fall {number}" on.click={replay(number)}>
+        <Icon name={icons.play}/>"Replay"
+      </button>
+    }
   </div>
+}
+
+// The table may be a long way down the page from the board.
+fn replay(number: Number) {
+  course.replay(number)
+  Window.scroll_into_view("board")
 }

@@ -11,7 +11,7 @@ import ./marks { Equation, Marks, Reflections }
 import ./room
 
 pub view Stage() {
-  <div class="frame">
+  <div id="board" class="frame">
     <svg
       class="blackboard"
       viewBox="{sketch.left} {sketch.top} {sketch.width} {sketch.height}"
