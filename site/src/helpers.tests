@@ -65,10 +65,12 @@ pub fn card(tab: BrowserTab) -> List<Text> { tab.texts(css(".foot dd, .foot .gau
 
 pub fn labels(tab: BrowserTab) -> List<Text> { tab.texts(css(".forces text")) }
 
-// The nine cells of each row in the table of kept falls.
+// The nine cells of each row in the table of kept falls, without the buttons in the first.
 pub fn kept_rows(tab: BrowserTab) -> List<List<Text>> {
   cells = tab.texts(css(".kept-falls tbody td"))
-  List.filled_by(cells.size / 9, i => cells[i * 9..i * 9 + 9])
+  names = tab.texts(css(".kept-falls .name b"))
+  expect cells.size == 9 * names.size
+  List.filled_by(names.size, i => [names[i]] + cells[i * 9 + 1..i * 9 + 9])
 }
 
 // Each row's name and figures, as in "1: 75.0°, 3.86 m, …".

@@ -97,7 +97,7 @@ test "the keys still work once Keep has turned itself off" {
 
 test "the table is one press from Keep, and nothing in it is cut off on any screen" {
   tab = open_lesson("Paint race")
-  width = each(320, 768, 769, 1280)
+  width = each(320, 768, 769, 992, 1280)
   tab.resize(width, 700)
   click_each(tab, ["Let go", "Pause", "Keep", "See the kept falls"])
   wait(1s)

@@ -116,6 +116,19 @@ test "keeping or ticking a fall is a change, and any change passes on that tab's
   expect ticks(second).is_empty()
 }
 
+test "a fall that's removed in one tab is still kept in the other, but not in a new one" {
+  first = open_tab("/")
+  click_each(first, ["Kick", "Keep"])
+  second = open_tab("/")
+  expect kept_rows(second).size == 1 and kept_rows(second) == kept_rows(first)
+  second.click("Remove fall 1")
+  first.reload()
+  second.reload()
+  expect kept_rows(first).size == 1 and kept_traces(first)[0] == 4
+  expect first.count(css(".free .trace")) == 0
+  expect kept_rows(second).is_empty() and kept_rows(open_tab("/")).is_empty()
+}
+
 test "a board that was saved before falls could be kept opens with none" {
   first = open_tab("/")
   click_each(first, ["Kick", "Keep"])

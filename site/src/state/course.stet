@@ -59,6 +59,7 @@ pub fn replay(number: Number) {
 pub action offer_undo(message: Text, before: Snapshot) {
   restart if running
 
+  keeping.remove.stop()
   var notice = message, wanted = before
   loop {
     offered_at = snapshot()

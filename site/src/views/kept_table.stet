@@ -64,6 +64,14 @@ view Name(row: Row) {
       <button class="ghost small" aria-label="Replay fall {number}" on.click={replay(number)}>
         <Icon name={icons.play}/>"Replay"
       </button>
+      // The next row moves up under the pointer, so half of a double click would remove that too.
+      <button
+        class="ghost small"
+        aria-label="Remove fall {number}"
+        on.click={if event.click_count < 2 { keeping.remove(number) }}
+      >
+        <Icon name={icons.trash_2}/>"Remove"
+      </button>
     }
   </div>
 }
