@@ -1,5 +1,5 @@
 // The Keep button, and the table of kept falls.
-import test_tabs { css, wait }
+import test_tabs { BrowserTab, css, wait }
 import ./helpers {
   click_each, keep_from, kept_figures, kept_rows, open_lesson, open_scene, refusal,
 }
@@ -8,6 +8,11 @@ import ./rules/scene { Ladder, Room }
 with test_tabs
 
 const all_ice = "friction: left wall 0.00, floor 0.00, right wall 0.00"
+
+fn copied_cells(tab: BrowserTab) -> List<List<Text>> {
+  text = tab.copied() else panic("nothing was copied")
+  text.split('\n').list().map(line => line.split('\t').list().map(cell => "{cell}"))
+}
 
 test "falls from three leans each get a row, with the commentary's figures" {
   tab = open_lesson("Two thirds")
@@ -86,6 +91,26 @@ test "six falls of three ladders all get their rows, and then Keep says why it's
   expect refusal(tab) == "Six are kept. Remove one first."
   tab.click("Wipe")
   expect refusal(tab) == "There's no fall to keep yet."
+}
+
+test "Copy table gives a spreadsheet headings with units, and then bare figures" {
+  tab = open_lesson("Paint race")
+  click_each(tab, ["Let go", "Keep", "Copy table"])
+  expect copied_cells(tab) == [
+    [
+      "Fall", "Set-up", "Lean (°)", "Starting height (m)", "Leaves wall at (s)",
+      "Leaving height (m)", "Share of start (%)", "Hits floor at (s)", "Landing speed (m/s)",
+    ],
+    ["1A", kept_rows(tab)[0][1], "75.0", "3.38", "0.46", "2.74", "81", "0.91", "8.7"],
+    ["1B", kept_rows(tab)[1][1], "75.0", "3.38", "1.59", "1.73", "51", "1.80", "10.7"],
+  ]
+  expect tab.is_visible("The table was copied. Paste it into a spreadsheet.")
+}
+
+test "each dash is copied as an empty cell, even at the very end" {
+  tab = open_lesson("On the edge")
+  click_each(tab, ["Paint on rung 6", "Let go", "Keep", "Copy table"])
+  expect copied_cells(tab)[1..] == [["1", kept_rows(tab)[0][1], "63.0", "3.56", "", "", "", "", ""]]
 }
 
 test "the keys still work once Keep has turned itself off" {

@@ -34,7 +34,7 @@ test "a ladder that's kicked in the middle of a drag leaves the hand" {
 test "the help lists the keys, and they do nothing while it's open" {
   tab = open_sample()
   tab.click("Help")
-  expect tab.is_visible("Step forward")
+  expect tab.is_visible("Step forward") and tab.is_visible("Keep a fall")
   tab.press("k")
   tab.click("Close")
   expect not tab.is_visible("Step forward") and tab.is_disabled("Time")

@@ -52,6 +52,10 @@ pub view Help() {
       <b>"Tap a rung"</b>
       " to fix chalk or hang paint there, and tap a wall or the floor to make it icy or rough. A hinge keeps its bend in your hand, and swings loose when you let go."
     </p>
+    <p>
+      <b>"Keep a fall"</b>
+      " to compare the next one with it. You can keep six. Each is drawn in thin lines of its own color while it's ticked, and has its figures in the Kept falls table, which you can copy for a spreadsheet. Replay sets one up and plays it again. Wipe and the lessons only untick them, and Remove takes one away."
+    </p>
     <shortcuts.Sheet commands={commands}/>
     <footer><button on.click={@is_open = false}>"Close"</button></footer>
   </dialog.Dialog>

@@ -1,10 +1,11 @@
 // The table of kept falls.
 import icons { Icon }
+import widgets/toasts
 import extra/data_table
 import ../rules/shelf { Number }
 import ../state/course
 import ../state/keeping
-import ./rows { Figure, Row, rows_of }
+import ./rows { Figure, Row, as_sheet, rows_of }
 
 pub view KeptFalls() {
   if keeping.shelf.entries.is_empty() { return }
@@ -12,9 +13,20 @@ pub view KeptFalls() {
   <section id="kept-falls" class="kept-falls" tabindex="-1" aria-labelledby="kept-title">
     <header>
       <h2 id="kept-title">"Kept falls"</h2>
+      <button class="small" on.click={copy_table()}><Icon name={icons.clipboard_copy}/>"Copy table"</button>
     </header>
     <KeptTable/>
   </section>
+}
+
+action copy_table() {
+  skip if running
+
+  if await Clipboard.write(as_sheet(rows_of(keeping.shelf))) {
+    toasts.show("The table was copied. Paste it into a spreadsheet.")
+  } else {
+    toasts.show("This browser wouldn't copy the table.", kind: :error)
+  }
 }
 
 fn columns() -> List<data_table.Column> {

@@ -45,6 +45,20 @@ pub fn rows_of(shelf: Shelf) -> List<Row> {
   rows
 }
 
+// The table as a spreadsheet takes it, with the units in the headings. No cell has a tab or a line
+// break in it, so none needs quotes.
+pub fn as_sheet(rows: [Row]) -> Text {
+  headings: List<Text> = ["Fall", "Set-up"] + Figure.all.map(it => "{it.heading} ({it.unit})")
+  lines = rows.map(row => [row.name, row.setup] + Figure.all.map(it => bare(row, it)))
+  ([headings] + lines).map(cells => cells.join("\t")).join("\n")
+}
+
+fn bare(row: Row, figure: Figure) -> Text {
+  shown = row.figures.get(figure) else return ""
+  number = shown.strip_suffix(figure.unit) else panic("a figure ends with its unit")
+  number.trim()
+}
+
 pub fn name(number: Number, fall: Kept, index: Size) -> Text {
   if fall.scene.ladders.size > 1 { "{number}{words.letter(index)}" } else { "{number}" }
 }
