@@ -1,10 +1,10 @@
 // A fall that has been kept. Working one out can take seconds, so besides what it takes to replay
 // it, this holds all that's drawn or said of it.
 import json { Json }
-import ./board { Board, Trace }
+import ./board { Board }
 import ./fall { Fall, Flight }
 import ./lessons { Lesson }
-import ./scene { Ladder, Room, Rung, Scene, Side, top_rung }
+import ./scene { Ladder, Room, Rung, Scene, top_rung }
 import ./sketch
 
 // `share` compares the top's height with where it started.
@@ -35,6 +35,25 @@ fn as_it_falls(ladder: Ladder) -> Ladder {
   bare
 }
 
+// Falls are the same just when their surfaces, ladders, leans and kicks are.
+pub proof fn causes_tell_falls_apart(a: Scene, b: Scene, a_kicks: List<Size>, b_kicks: List<Size>) {
+  claim (Causes(a, a_kicks) == Causes(b, b_kicks))
+    == (a.room == b.room
+      and a_kicks == b_kicks
+      and a.ladders.size == b.ladders.size
+      and every i, ladder in a.ladders { fall_alike(ladder, b.ladders[i]) })
+}
+
+spec fn fall_alike(a: Ladder, b: Ladder) -> Bool {
+  a.side == b.side
+    and a.length == b.length
+    and a.lean == b.lean
+    and a.is_hinged == b.is_hinged
+    and (not a.is_hinged or a.bend == b.bend)
+    and a.cans == b.cans
+    and (a.cans.is_empty() or a.can_mass == b.can_mass)
+}
+
 pub fn causes_of(fall: Fall) -> Causes { Causes(fall.scene, fall.kicks()) }
 
 // `scene` has the leans that the fall started from, and the chalks and curves that it was kept
@@ -55,25 +74,42 @@ pub Kept is Json
 
 // The whole of the board's fall, or none if it has none.
 pub fn Kept.of(lesson: Lesson, board: Board) -> Kept? {
-  fall = try board.fall
-  var scene = copy board.scene, outcomes = List<Outcome>()
-  for index, flight in fall.flights {
-    scene.ladders[index].lean = fall.scene.ladders[index].lean
-    traces = board.traces(index, :free, flight.film.last_frame())
-    outcomes.push(outcome(flight, scene.ladders[index].side, traces))
+  claim (result is none) == (board.fall is none)
+
+  // It's the same fall as the board's.
+  claim if result is some(kept) and board.fall is some(fall) { kept.causes() == causes_of(fall) }
+
+  // It has the board's set-up, chalks and guided curves, at the leans that the fall started from.
+  claim if result is some(kept) and board.fall is some(fall) {
+    kept.lesson == lesson
+      and kept.scene.room == board.scene.room
+      and kept.scene.ladders.size == board.scene.ladders.size
+      and every i, ladder in board.scene.ladders {
+        identical(kept.scene.ladders[i], Ladder { ..ladder, lean: fall.scene.ladders[i].lean })
+      }
   }
 
-  Kept { lesson, scene, kicks: fall.kicks(), outcomes }
+  fall = try board.fall
+  count = board.scene.ladders.size
+  ladders = List.filled_by(count, i => {
+    Ladder { ..board.scene.ladders[i], lean: fall.scene.ladders[i].lean }
+  })
+
+  outcomes = List.filled_by(count, i => outcome(board, i, fall.flights[i]))
+  Kept { lesson, scene: Scene { room: board.scene.room, ladders }, kicks: fall.kicks(), outcomes }
 }
 
 pub fn Kept.causes(self) -> Causes { Causes(@scene, @kicks) }
 
-fn outcome(flight: Flight, side: Side, traces: [Trace]) -> Outcome {
-  var paths = Map<Rung, Text>()
-  for trace in traces {
-    paths[trace.rung] = sketch.curve(side, sketch.thinned(trace.points))
+fn outcome(board: Board, index: Size, flight: Flight) -> Outcome {
+  require index < board.scene.ladders.size
+  claim every rung: Rung {
+    result.paths.has(rung) == board.scene.ladders[index].chalks.has(rung)
   }
 
+  side = board.scene.ladders[index].side
+  traces = board.traces(index, :free, flight.film.last_frame())
+  paths = Map.of(traces, it => (it.rung, sketch.curve(side, sketch.thinned(it.points))))
   Outcome {
     paths,
     leaving: first_leaving(flight),

@@ -1,7 +1,7 @@
 // The table of kept falls.
 import icons { Icon }
-import widgets/toasts
 import extra/data_table
+import widgets/toasts
 import ../rules/shelf { Number }
 import ../state/course
 import ../state/keeping
@@ -13,7 +13,9 @@ pub view KeptFalls() {
   <section id="kept-falls" class="kept-falls" tabindex="-1" aria-labelledby="kept-title">
     <header>
       <h2 id="kept-title">"Kept falls"</h2>
-      <button class="small" on.click={copy_table()}><Icon name={icons.clipboard_copy}/>"Copy table"</button>
+      <button class="small" on.click={copy_table()}>
+        <Icon name={icons.clipboard_copy}/>"Copy table"
+      </button>
     </header>
     <KeptTable/>
   </section>
