@@ -39,3 +39,11 @@ test "the help lists the keys, and they do nothing while it's open" {
   tab.click("Close")
   expect not tab.is_visible("Step forward") and tab.is_disabled("Time")
 }
+
+test "the help opens at its top, even where it doesn't all fit" {
+  tab = open_sample()
+  tab.resize(360, 600)
+  tab.click("Help")
+  wait(1s)
+  expect tab.bounding_box(css("dialog h2")).y > 0.0
+}

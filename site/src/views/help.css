@@ -1,1 +1,2 @@
 p { color: var(--foreground) }
+h2:focus { outline: none }

@@ -39,7 +39,8 @@ pub view Help() {
   if not @is_open { return }
 
   <dialog.Dialog aria-label="Help" on.close={@is_open = false}>
-    <h2>"How it works"</h2>
+    // With the focus on Close, a small screen would open at the end of the sheet.
+    <h2 tabindex="-1" autofocus>"How it works"</h2>
     <p>
       <b>"Drag a ladder"</b>
       " to guide it, with its ends kept on the wall and the floor. Its chalks draw dashed ellipses, and its faint copies crowd against a curve called the astroid."

@@ -1,6 +1,10 @@
 /* With a layer of their own, the kept lines aren't painted again each time that a ladder moves. */
 .wall-marks { will-change: opacity }
 .trace { fill: none; stroke: var(--kept); stroke-width: calc(14px * var(--lettering)); stroke-linecap: round; stroke-linejoin: round }
+
+/* The trace of a ladder that stays put is a single point. */
+.still .trace { stroke-width: calc(55px * var(--lettering)) }
+
 .pointer { fill: var(--kept); stroke: var(--slate); stroke-width: 14; stroke-linejoin: round }
 
 .tag {

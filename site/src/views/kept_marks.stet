@@ -35,7 +35,7 @@ pub view KeptMarks(star_side: Side?) {
 }
 
 view LadderMarks(number: Number, side: Side, outcome: Outcome) {
-  <g class="kept kept-{number}">
+  <g class="kept kept-{number}" class.still={outcome.stays_put}>
     for rung, path in outcome.paths key rung {
       <path class="trace" data-rung={rung} d={path}/>
     }
