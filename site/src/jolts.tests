@@ -83,7 +83,7 @@ test "so is a hinge that lands" {
 
 test "the card tells of a jolt even while the foot is off the floor" {
   (ladder, room) = (Ladder { is_hinged: true, lean: 600 }, Room {})
-  frames = Film(ladder, room, true).frames
+  frames = Film(ladder, room, 100).frames
   moment = frames.find_where(it => it.pose.foot.y > 0.01 and not it.knocks.is_empty())
     else panic("the foot was meant to be in the air")
 

@@ -62,7 +62,7 @@ test "two ladders each have their own chart and parting, and the clock runs unti
 
 test "the foot's card doesn't borrow another joint's forces while the foot is in the air" {
   (ladder, room) = (Ladder { is_hinged: true, lean: 600, cans: Set.of([8]) }, Room { floor: 20 })
-  frame = Film(ladder, room, true).frames.find_where(it => {
+  frame = Film(ladder, room, 100).frames.find_where(it => {
     it.pose.foot.y > 0.01
       and not it.has_jolt
       and it.motion.touches.any(touch => touch.face == :floor)

@@ -54,7 +54,7 @@ fn arch(length: Int, bend: Int, lean: Int, cans: List<scene.Rung>, can_mass: Int
 }
 
 fn stays_put(ladder: Ladder, room: Room) -> Bool {
-  story.beats(Film(ladder, room, false)).map(it => it.event) == [:stood]
+  story.beats(Film(ladder, room, none)).map(it => it.event) == [:stood]
 }
 
 test "an arch that stands on a smooth floor stands on every rougher one" {
@@ -72,7 +72,7 @@ test "a foot that friction could hold doesn't slip, even if slipping would be la
 }
 
 test "a ladder that folds almost shut, and ends up on both its ends, comes to rest" {
-  film = Film(arch(267, 68, 499, [6, 2], 8), Room { left_wall: 70, floor: 54 }, false)
+  film = Film(arch(267, 68, 499, [6, 2], 8), Room { left_wall: 70, floor: 54 }, none)
   end = film.at(film.last_frame()).pose
   expect (end.foot - end.top).length() < 0.01 and end.knee.y > 1.3
   expect story.beats(film).last()?.event == :stopped and film.last_frame() < 1200

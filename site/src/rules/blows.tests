@@ -2,7 +2,7 @@
 // the forces that are shown at each moment to that.
 import ./diagram { Diagram }
 import ./fall { Fall, Flight }
-import ./scene { Ladder, Room, Rung, Scene }
+import ./scene { Ladder, Room, Rung, Scene, Strength }
 
 // For each moment, the greatest speed in meters a second at which a joint was seen coming at a
 // surface that pushed it. A moment is five steps of 1/1200 s.
@@ -10,7 +10,7 @@ fn arrivals(flight: Flight) -> List<F64> {
   var motion = copy flight.film.at(0).motion, found: List<F64> = [0.0]
   var earlier = motion.pose(), before = motion.pose()
   for frame in flight.film.frames[1..] {
-    if frame.is_kicked { motion.kick() }
+    if frame.kick is some(strength) { motion.kick(strength) }
     var fastest = 0.0
     for _ in 0..5 {
       motion.step()
@@ -42,24 +42,24 @@ fn expect_only_jolts_hidden(flight: Flight) {
   }
 }
 
-fn fall_of(ladder: Ladder, room: Room, is_kicked: Bool) -> Fall {
-  Fall(Scene { room, ladders: [ladder] }, is_kicked)
+fn fall_of(ladder: Ladder, room: Room, kick: Strength?) -> Fall {
+  Fall(Scene { room, ladders: [ladder] }, kick)
 }
 
 test "a moment hides its forces just when it has a jolt, until the ladder comes to rest" (
   ladder: Ladder,
   room: Room,
-  is_kicked: Bool,
+  kick: Strength?,
 ) {
   set_time_limit(120s)
-  expect_only_jolts_hidden(fall_of(ladder, room, is_kicked).flights[0])
+  expect_only_jolts_hidden(fall_of(ladder, room, kick).flights[0])
 }
 
 test "so it does when a rough floor rocks a ladder off its wall, and it's kicked again" {
   cans: Set<Rung> = Set.of([each(2, 7)])
   ladder = Ladder { is_hinged: each(false, true), lean: each(550, 710), cans, can_mass: 30 }
-  fall = fall_of(ladder, Room { left_wall: each(0, 60), floor: 89 }, true)
-  expect_only_jolts_hidden(fall.kicked_at(each(30, 400)).flights[0])
+  fall = fall_of(ladder, Room { left_wall: each(0, 60), floor: 89 }, 100)
+  expect_only_jolts_hidden(fall.kicked_at(each(30, 400), 100).flights[0])
 }
 
 test "a joint that stays on the floor while its ladder whips round isn't jolted, however hard it presses" {
@@ -72,14 +72,14 @@ test "a joint that stays on the floor while its ladder whips round isn't jolted,
     can_mass: 40,
   }
 
-  flight = fall_of(ladder, Room { left_wall: 78, floor: 63 }, false).flights[0]
+  flight = fall_of(ladder, Room { left_wall: 78, floor: 63 }, none).flights[0]
   shown = flight.diagram(136)
   expect (shown.touch(:foot, :floor)?.reaction.push else 0.0) > 10.0 * shown.weight
   expect_only_jolts_hidden(flight)
 }
 
 test "the boot isn't a jolt, and nor is leaving the wall" {
-  flight = fall_of(Ladder {}, Room {}, true).flights[0]
+  flight = fall_of(Ladder {}, Room {}, 100).flights[0]
   landing = flight.beats.first_where(it => it.event is :landed(_))?.frame else panic("it lands")
   expect flight.beats.any(it => it.event is :parted(_) and it.frame < landing)
   expect flight.film.frames.find_where(it => it.has_jolt) == landing

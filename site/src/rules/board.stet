@@ -4,7 +4,7 @@ import ./fall { Fall }
 import ./ideal
 import ./motion
 import ./pose { Point, Pose }
-import ./scene { Ladder, Lean, Rung, Scene, top_rung }
+import ./scene { Ladder, Lean, Rung, Scene, full_strength, top_rung }
 
 pub type Run = guided | free
 
@@ -62,19 +62,22 @@ pub fn Board.let_go(edit self, is_kicked: Bool) {
   claim @fall is some(fall) and identical(fall.scene, @scene)
 
   // A kick goes to every ladder.
-  claim @fall is some(fall) and every it in fall.flights { it.film.starts_with_kick() == is_kicked }
+  claim @fall is some(fall) and every it in fall.flights {
+    it.film.opening_kick() == if is_kicked { some(full_strength) } else { none }
+  }
 
-  @fall = Frozen.of(Fall(@scene, is_kicked))
+  @fall = Frozen.of(Fall(@scene, if is_kicked { full_strength } else { none }))
 }
 
 pub fn Board.kick_again(edit self, frame: Size) {
   claim identical(@scene, old @scene)
   claim if (old @fall) is some(before) {
-    @fall is some(after)
-      and every i, it in before.flights { after.flights[i].film.adds_kick_to(it.film, frame) }
+    @fall is some(after) and every i, it in before.flights {
+      after.flights[i].film.adds_kick_to(it.film, frame, full_strength)
+    }
   }
 
-  if @fall is some(fall) { @fall = Frozen.of(fall.kicked_at(frame)) }
+  if @fall is some(fall) { @fall = Frozen.of(fall.kicked_at(frame, full_strength)) }
 }
 
 // Lets the ladders go, with a kick at each of these frames.

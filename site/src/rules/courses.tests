@@ -2,7 +2,7 @@
 import random
 import ./film { Film, seconds }
 import ./model { Course, Landing }
-import ./scene { Ladder, Lean, Room, Roughness, Rung, Side }
+import ./scene { Ladder, Lean, Room, Roughness, Rung, Side, Strength }
 import ./story
 
 // What the page draws and tells of a fall, in the model's terms.
@@ -38,9 +38,9 @@ fn landing_frame(course: Course) -> Size {
 }
 
 // It has to come down as the model does, to within a centimeter and about a frame.
-fn expect_same_descent(ladder: Ladder, room: Room, is_kicked: Bool) {
-  drawn = course_of(Film(ladder, room, is_kicked))
-  worked = model.course(ladder, room, is_kicked, landing_frame(drawn) + 2, 4800)
+fn expect_same_descent(ladder: Ladder, room: Room, kick: Strength?) {
+  drawn = course_of(Film(ladder, room, kick))
+  worked = model.course(ladder, room, kick, landing_frame(drawn) + 2, 4800)
   expect greatest_gap(drawn, worked, landing_frame(drawn)) < 0.01
   expect drawn.landing is some(a)
     and worked.landing is some(b)
@@ -54,18 +54,23 @@ fn some_cans() -> Set<Rung> { each(Set<Rung>(), Set.of([8]), Set.of([1, 6])) }
 test "a plain ladder comes down against friction as the model does" {
   ladder = Ladder { length: 380, lean: 550, cans: some_cans(), can_mass: 15 }
   room = Room { left_wall: each(0, 25, 60), floor: each(5, 15) }
-  expect_same_descent(ladder, room, each(false, true))
+  expect_same_descent(ladder, room, each(none, some(100)))
 }
 
 test "so does a hinged one, on ice or with friction" {
   ladder = Ladder { is_hinged: true, bend: each(20, 50), lean: 550, cans: some_cans() }
   (wall, floor) = each((0, 0), (30, 0), (0, 10), (15, 12))
-  expect_same_descent(ladder, Room { left_wall: wall, floor }, each(false, true))
+  expect_same_descent(ladder, Room { left_wall: wall, floor }, each(none, some(100)))
+}
+
+test "so does one that's kicked more gently" {
+  ladder = Ladder { is_hinged: each(false, true), lean: 550, cans: some_cans() }
+  expect_same_descent(ladder, Room { left_wall: 15, floor: 12 }, each(5, 40, 99))
 }
 
 test "so does one that buckles while its foot holds, on either side of the room" {
   ladder = Ladder { side: each(Side.left, :right), is_hinged: true, bend: 60, lean: 500 }
-  expect_same_descent(ladder, Room { left_wall: 0, floor: 90, right_wall: 3 }, false)
+  expect_same_descent(ladder, Room { left_wall: 0, floor: 90, right_wall: 3 }, none)
 }
 
 test "any plain ladder that's let go follows the model, until it lands" (
@@ -74,17 +79,17 @@ test "any plain ladder that's let go follows the model, until it lands" (
 ) {
   set_time_limit(120s)
   ladder = Ladder { ..given, is_hinged: false }
-  drawn = course_of(Film(ladder, room, false))
+  drawn = course_of(Film(ladder, room, none))
   end = min(landing_frame(drawn), 480)
-  expect greatest_gap(drawn, model.course(ladder, room, false, end, 4800), end) < 0.01
+  expect greatest_gap(drawn, model.course(ladder, room, none, end, 4800), end) < 0.01
 }
 
 // How far a kicked ladder ever gets from the model's, from the kick until it's at rest.
 fn gap_to_the_end(ladder: Ladder, floor: Roughness) -> F64 {
   room = Room { left_wall: 10, floor, right_wall: 30 }
-  drawn = course_of(Film(ladder, room, true))
+  drawn = course_of(Film(ladder, room, 100))
   if drawn.landing is none { panic("this ladder was meant to fall") }
-  greatest_gap(drawn, model.course(ladder, room, true, drawn.shapes.size, 19200), drawn.shapes.size)
+  greatest_gap(drawn, model.course(ladder, room, 100, drawn.shapes.size, 19200), drawn.shapes.size)
 }
 
 test "a ladder bounces and slides to rest within two centimeters of the model's" {
@@ -102,9 +107,9 @@ test "so does a hinged one, unless a heavy upper half flails and magnifies the s
 // The rest measure how much the answers owe to the step, against one that's sixteen times finer.
 
 // The page's course and the model's, to a second after the page's ladder lands or stops.
-fn both_courses(ladder: Ladder, room: Room, is_kicked: Bool) -> (Course, Course) {
-  drawn = course_of(Film(ladder, room, is_kicked))
-  (drawn, model.course(ladder, room, is_kicked, landing_frame(drawn) + 240, 19200))
+fn both_courses(ladder: Ladder, room: Room, kick: Strength?) -> (Course, Course) {
+  drawn = course_of(Film(ladder, room, kick))
+  (drawn, model.course(ladder, room, kick, landing_frame(drawn) + 240, 19200))
 }
 
 fn lands_at(course: Course, time: F64, margin: F64) -> Bool {
@@ -113,7 +118,7 @@ fn lands_at(course: Course, time: F64, margin: F64) -> Bool {
 
 // The floor all but stops this ladder after the kick, so the smallest change delays it a lot.
 fn nearly_saved(lean: Lean) -> (Course, Course) {
-  both_courses(Ladder { length: 309, lean }, Room { left_wall: 10, floor: 60 }, true)
+  both_courses(Ladder { length: 309, lean }, Room { left_wall: 10, floor: 60 }, 100)
 }
 
 test "a ladder that's nearly saved lands late, but by less than a tenth of a degree would make it" {
@@ -125,8 +130,8 @@ test "a ladder that's nearly saved lands late, but by less than a tenth of a deg
 test "the step moves the lean at which that ladder is saved by a tenth of a degree" {
   lean = each(705, 706, 707)
   (ladder, room) = (Ladder { length: 309, lean }, Room { left_wall: 10, floor: 60 })
-  expect (course_of(Film(ladder, room, true)).landing is none) == (lean >= 706)
-  expect (model.course(ladder, room, true, 1200, 19200).landing is none) == (lean >= 707)
+  expect (course_of(Film(ladder, room, 100)).landing is none) == (lean >= 706)
+  expect (model.course(ladder, room, 100, 1200, 19200).landing is none) == (lean >= 707)
 }
 
 // Of the falls that land in either course, how many agree, in three ways.
@@ -146,7 +151,7 @@ fn survey(count: Int) -> Survey {
     }
 
     room = Room { left_wall: rng.below(91), floor: rng.below(91), right_wall: rng.below(91) }
-    (drawn, worked) = both_courses(ladder, room, rng.chance(0.5))
+    (drawn, worked) = both_courses(ladder, room, if rng.chance(0.5) { 100 } else { none })
     if drawn.landing is none and worked.landing is none { continue }
 
     found.landings += 1

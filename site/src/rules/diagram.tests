@@ -1,7 +1,7 @@
 // These hold the diagram of each resting ladder to statics, worked out from its pose alone.
 import vectors { vec2 }
 import ./film { Film }
-import ./scene { Ladder, Room }
+import ./scene { Ladder, Room, Strength }
 import ./story
 
 // A force in newtons, and the rung that it acts on.
@@ -78,10 +78,10 @@ fn expect_statics_at_rest(ladder: Ladder, room: Room, film: Film) {
 test "a ladder at rest is shown in balance, and nothing that lies flat is strained" (
   ladder: Ladder,
   room: Room,
-  is_kicked: Bool,
+  kick: Strength?,
 ) {
   set_time_limit(120s)
-  expect_statics_at_rest(ladder, room, Film(ladder, room, is_kicked))
+  expect_statics_at_rest(ladder, room, Film(ladder, room, kick))
 }
 
 // Generated scenes seldom end with a half on a rough wall, or with an end wedged in a corner.
@@ -93,14 +93,14 @@ test "so is one that's let go low down, on rough surfaces" {
   }
 
   room = Room { left_wall: each(10, 90), floor: each(10, 20, 90) }
-  expect_statics_at_rest(ladder, room, Film(ladder, room, false))
+  expect_statics_at_rest(ladder, room, Film(ladder, room, none))
 }
 
 test "a flat ladder is unstrained before another kick, and while that presses it on a wall" {
   (ladder, room) = (Ladder { length: 450, lean: 780 }, Room { floor: 5, right_wall: 60 })
 
   // The second kick closes the last gap, so the third moves nothing.
-  film = Film(ladder, room, true).kicked_at(1000).kicked_at(1500)
+  film = Film(ladder, room, 100).kicked_at(1000, 100).kicked_at(1500, 100)
   for frame in film.frames[1400..] {
     expect frame.motion.is_still() and frame.pose.foot.x.is_near(8.0, 1e-6)
     expect_no_strain(frame.pose, Diagram(frame.motion))
@@ -123,7 +123,7 @@ test "a ladder that leans by a hair isn't taken for a flat one" {
 test "a floor that can't give a flat half its share isn't shown giving less" {
   // The upper half leans on the wall with 12 newtons, and the floor bears 118.
   ladder = Ladder { is_hinged: true, lean: 600 }
-  fallen = Film(ladder, Room { floor: 20 }, false).at(9999).motion
+  fallen = Film(ladder, Room { floor: 20 }, none).at(9999).motion
   touches = fallen.resting_touches() else panic("it has come to rest")
   expect half_flat_touches(fallen, touches, :foot) is not none
   expect half_flat_touches(Motion.released(ladder, Room { floor: 5 }), touches, :foot) is none
@@ -131,7 +131,7 @@ test "a floor that can't give a flat half its share isn't shown giving less" {
 
 test "a joint isn't shown slipping on a ladder that has come to rest, by rounding" {
   ladder = Ladder { length: 445, is_hinged: true, bend: 66, lean: 56 }
-  expect_statics_at_rest(ladder, Room { floor: 90 }, Film(ladder, Room { floor: 90 }, false))
+  expect_statics_at_rest(ladder, Room { floor: 90 }, Film(ladder, Room { floor: 90 }, none))
 }
 
 test "a ladder is shown in balance even when the jolt that stopped it takes a few steps to fade" {
@@ -153,5 +153,5 @@ test "a ladder is shown in balance even when the jolt that stopped it takes a fe
     ),
   )
 
-  expect_statics_at_rest(ladder, room, Film(ladder, room, false))
+  expect_statics_at_rest(ladder, room, Film(ladder, room, none))
 }

@@ -2,7 +2,7 @@
 import ./diagram { Diagram }
 import ./film { Film, Frame }
 import ./motion { is_lawful }
-import ./scene { Scene }
+import ./scene { Scene, Strength }
 import ./story { Beat }
 
 // `wall_pushes` has the wall's push on the top in each frame, until the ladder lands.
@@ -56,16 +56,16 @@ pub type Fall { pub readonly scene: Scene, pub readonly flights: List<Flight> }
   // Each ladder has its own film.
   claim every i, it in @flights { it.film.is_of(@scene.ladders[i], @scene.room) }
 
-pub fn Fall.new(scene: Scene, is_kicked: Bool) -> Fall {
+pub fn Fall.new(scene: Scene, kick: Strength?) -> Fall {
   claim identical(result.scene, scene)
 
-  Fall { scene, flights: scene.ladders.map(ladder => flight(Film(ladder, scene.room, is_kicked))) }
+  Fall { scene, flights: scene.ladders.map(ladder => flight(Film(ladder, scene.room, kick))) }
 }
 
-pub fn Fall.kicked_at(self, frame: Size) -> Fall {
+pub fn Fall.kicked_at(self, frame: Size, strength: Strength) -> Fall {
   claim identical(result.scene, @scene)
 
-  Fall { scene: @scene, flights: @flights.map(it => flight(it.film.kicked_at(frame))) }
+  Fall { scene: @scene, flights: @flights.map(it => flight(it.film.kicked_at(frame, strength))) }
 }
 
 pub fn Fall.with_kicks(scene: Scene, kicks: [Size]) -> Fall {
@@ -78,7 +78,7 @@ pub fn Fall.with_kicks(scene: Scene, kicks: [Size]) -> Fall {
 // The frame of each kick, in order. Every ladder gets them all, so the first can speak for the
 // rest.
 pub fn Fall.kicks(self) -> List<Size> {
-  @flights[0].beats.filter(it => it.event == :kicked).map(it => it.frame)
+  @flights[0].beats.filter(it => it.event is :kicked(_)).map(it => it.frame)
 }
 
 pub fn Fall.last_frame(self) -> Size { @flights.map(it => it.film.last_frame()).max() else 0 }
@@ -88,7 +88,7 @@ pub fn Fall.has_leaner(self, frame: Size) -> Bool {
 }
 
 pub fn Fall.has_kick(self) -> Bool {
-  @flights.any(it => it.beats.any(beat => beat.event == :kicked))
+  @flights.any(it => it.beats.any(beat => beat.event is :kicked(_)))
 }
 
 // Whether every ladder just stood where it was let go.

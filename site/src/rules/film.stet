@@ -2,7 +2,7 @@
 import ./body { Body }
 import ./motion { Motion, Touch, resting_steps, steps_per_second }
 import ./pose { Pose }
-import ./scene { Ladder, Room }
+import ./scene { Ladder, Room, Strength, full_strength }
 
 pub const frames_per_second = 240
 
@@ -19,7 +19,7 @@ pub data Frame {
   motion: Motion,
   pose: Pose,
   // What has happened since the frame before.
-  is_kicked: Bool = false,
+  kick: Strength? = none,
   knocks: List<Touch> = [],
   has_jolt: Bool = false,
   // How high the top was when its wall last pushed it, if it did. The pose is too coarse for that.
@@ -46,14 +46,14 @@ pub fn Frame.first(ladder: Ladder, room: Room) -> Frame {
 
 fn wall_push(motion: Motion) -> F64 { motion.touch(:top, :wall)?.reaction.push else 0.0 }
 
-fn Frame.next(self, is_kicked: Bool) -> Frame {
-  claim result.goes_with(@motion) and result.is_kicked == is_kicked
+fn Frame.next(self, kick: Strength?) -> Frame {
+  claim result.goes_with(@motion) and result.kick == kick
 
   // A frame that ends in a jolt has one, and so does one with a knock in any of its steps.
   claim if result.motion.is_jolted or not result.knocks.is_empty() { result.has_jolt }
 
-  var next = Frame { motion: @motion, pose: @pose, is_kicked, steady_push: F64.infinity() }
-  if is_kicked { next.motion.kick() }
+  var next = Frame { motion: @motion, pose: @pose, kick, steady_push: F64.infinity() }
+  if kick is some(strength) { next.motion.kick(strength) }
   for _ in 0..steps_per_second / frames_per_second {
     next.motion.step()
     next.knocks.append(next.motion.touches.filter(touch => touch.knock > 0.0))
@@ -79,24 +79,24 @@ pub spec fn Film.is_of(self, ladder: Ladder, room: Room) -> Bool {
     and identical(start.pose(), start.body.pose(start.body.held_place(ladder)))
 }
 
-pub spec fn Film.starts_with_kick(self) -> Bool { @frames.size > 1 and @frames[1].is_kicked }
+pub spec fn Film.opening_kick(self) -> Strength? { @frames.get(1)?.kick }
 
-// Whether it keeps all of the other film up to this frame, and is kicked in the next.
-pub spec fn Film.adds_kick_to(self, other: Film, frame: Size) -> Bool {
-  @frames.size > frame + 1 and @frames[frame + 1].is_kicked and every i in 0..=frame {
+// Whether it keeps all of the other film up to this frame, and is kicked this hard in the next.
+pub spec fn Film.adds_kick_to(self, other: Film, frame: Size, strength: Strength) -> Bool {
+  @frames.size > frame + 1 and @frames[frame + 1].kick == strength and every i in 0..=frame {
     identical(@frames[i], other.frames[min(i, other.frames.size - 1)])
   }
 }
 
-pub fn Film.new(ladder: Ladder, room: Room, is_kicked: Bool) -> Film {
-  claim result.is_of(ladder, room) and result.starts_with_kick() == is_kicked
+pub fn Film.new(ladder: Ladder, room: Room, kick: Strength?) -> Film {
+  claim result.is_of(ladder, room) and result.opening_kick() == kick
 
-  Film { frames: recorded([Frame.first(ladder, room)], is_kicked) }
+  Film { frames: recorded([Frame.first(ladder, room)], kick) }
 }
 
 // The same run as far as this frame, and then another kick.
-pub fn Film.kicked_at(self, frame: Size) -> Film {
-  claim result.frames.size > frame + 1 and result.frames[frame + 1].is_kicked
+pub fn Film.kicked_at(self, frame: Size, strength: Strength) -> Film {
+  claim result.frames.size > frame + 1 and result.frames[frame + 1].kick == strength
   claim every i in 0..=frame {
     identical(result.frames[i], @frames[min(i, @frames.size - 1)])
   }
@@ -104,7 +104,7 @@ pub fn Film.kicked_at(self, frame: Size) -> Film {
   var frames = List<Frame>()
   for i in 0..=frame { frames.push(@at(i)) }
 
-  Film { frames: recorded(frames, true) }
+  Film { frames: recorded(frames, strength) }
 }
 
 // The run that comes of a kick at each of these frames, which are in order. It's what `kicked_at`
@@ -112,30 +112,30 @@ pub fn Film.kicked_at(self, frame: Size) -> Film {
 pub fn Film.with_kicks(ladder: Ladder, room: Room, kicks: [Size]) -> Film {
   claim result.is_of(ladder, room)
 
-  var frames: List<Frame> = [Frame.first(ladder, room)], is_kicked = false
+  var frames: List<Frame> = [Frame.first(ladder, room)], latest: Strength? = none
   for kick in kicks {
     if kick >= frames.size {
       wanted = kick + 1 - frames.size
-      frames = recorded(frames, is_kicked, most: min(wanted, longest_frames))
+      frames = recorded(frames, latest, most: min(wanted, longest_frames))
     }
 
     while frames.size <= kick { frames.push(frames[frames.size - 1]) }
-    is_kicked = true
+    latest = full_strength
   }
 
-  Film { frames: recorded(frames, is_kicked) }
+  Film { frames: recorded(frames, latest) }
 }
 
-fn recorded(take frames: List<Frame>, is_kicked: Bool, most: Int = longest_frames) -> List<Frame> {
+fn recorded(take frames: List<Frame>, kick: Strength?, most: Int = longest_frames) -> List<Frame> {
   require frames.size >= 1, most >= 1
   proved require every frame in frames { frame.goes_with(frames[0].motion) }
-  claim result.size > old frames.size and result[old frames.size].is_kicked == is_kicked
+  claim result.size > old frames.size and result[old frames.size].kick == kick
   claim every i, frame in old frames { identical(result[i], frame) }
   claim every frame in result { frame.goes_with(result[0].motion) }
 
   var still_for = 0
   for i in 0..most {
-    next = frames[frames.size - 1].next(is_kicked and i == 0)
+    next = frames[frames.size - 1].next(if i == 0 { kick } else { none })
     still_for = if next.motion.is_still() and not next.motion.is_being_kicked() {
       still_for + 1
     } else {

@@ -3,7 +3,7 @@
 import vectors { vec2 }
 import ./motion { Face, Motion, Touch, steps_per_second }
 import ./pose { Joint, Point, Pose }
-import ./scene { Ladder, Room }
+import ./scene { Ladder, Room, Strength }
 
 const rate = F64(steps_per_second)
 
@@ -36,10 +36,10 @@ fn blur(ladder: Ladder, speed: Pose) -> F64 {
 data Sighting { pose: Pose, before: Pose, after: Pose, margin: F64, touches: List<Touch> }
 
 // Calls `look` on each step of a fall's first three seconds.
-fn watch(ladder: Ladder, room: Room, is_kicked: Bool, look: fn(Int, Sighting)) {
+fn watch(ladder: Ladder, room: Room, kick: Strength?, look: fn(Int, Sighting)) {
   var motion = Motion.released(ladder, room), pose = motion.pose(), before = speeds(pose, pose)
   var earlier = before
-  if is_kicked { motion.kick() }
+  if kick is some(strength) { motion.kick(strength) }
   for step in 0..3 * steps_per_second {
     motion.step()
     after = speeds(pose, motion.pose())
@@ -77,8 +77,8 @@ fn expect_lawful_touch(seen: Sighting, touch: Touch) {
     or (face == :floor and leaving.is_near(0.35 * arriving, 1.35 * seen.margin))
 }
 
-fn expect_lawful_fall(ladder: Ladder, room: Room, is_kicked: Bool) {
-  watch(ladder, room, is_kicked, (_, seen) => {
+fn expect_lawful_fall(ladder: Ladder, room: Room, kick: Strength?) {
+  watch(ladder, room, kick, (_, seen) => {
     for touch in seen.touches { expect_lawful_touch(seen, touch) }
 
     // The simulation ignores a surface that's 8 cm away, so no joint may cover that in a step.
@@ -89,30 +89,30 @@ fn expect_lawful_fall(ladder: Ladder, room: Room, is_kicked: Bool) {
 test "each joint is seen to do what its surface's force says" (
   ladder: Ladder,
   room: Room,
-  is_kicked: Bool,
+  kick: Strength?,
 ) {
   set_time_limit(120s)
-  expect_lawful_fall(ladder, room, is_kicked)
+  expect_lawful_fall(ladder, room, kick)
 }
 
 test "so is a foot that holds while the top is stopped short" {
   ladder = Ladder { length: 253, lean: 807, cans: Set.of([9]), can_mass: 32 }
-  expect_lawful_fall(ladder, Room { left_wall: 3, floor: 45 }, true)
+  expect_lawful_fall(ladder, Room { left_wall: 3, floor: 45 }, 100)
 }
 
 test "the reported forces are all that moves a ladder, but for a quarter second of the boot" (
   ladder: Ladder,
   room: Room,
-  is_kicked: Bool,
+  kick: Strength?,
 ) {
   set_time_limit(120s)
   weight = 9.81 * mass(ladder)
-  watch(ladder, room, is_kicked, (step, seen) => {
+  watch(ladder, room, kick, (step, seen) => {
     var unexplained =
       (momentum(ladder, seen.after) - momentum(ladder, seen.before)) * rate + vec2(0.0, weight)
     for touch in seen.touches { unexplained -= touch.force() }
 
-    boot = if is_kicked and F64(step) / rate < 0.25 { weight } else { 0.0 }
+    boot = if F64(step) / rate < 0.25 { F64(kick else 0) * weight / 100.0 } else { 0.0 }
     expect unexplained.y.abs() < 0.001 and -0.001 < unexplained.x < boot + 0.001
 
     // The boot only eases off when one more step of it could take the foot past 3 meters a second.
@@ -123,9 +123,9 @@ test "the reported forces are all that moves a ladder, but for a quarter second 
 }
 
 // The share of its speed that a joint keeps, at each of its knocks on one surface.
-fn rebounds(ladder: Ladder, room: Room, is_kicked: Bool, joint: Joint, face: Face) -> List<F64> {
+fn rebounds(ladder: Ladder, room: Room, kick: Strength?, joint: Joint, face: Face) -> List<F64> {
   var found = List<F64>()
-  watch(ladder, room, is_kicked, (_, seen) => {
+  watch(ladder, room, kick, (_, seen) => {
     if seen.touches.any(it => it.joint == joint and it.face == face and it.knock > 0.0) {
       found.push(
         -face.outward.dot(seen.after.at(joint.rung)) / face.outward.dot(seen.before.at(joint.rung))
@@ -138,16 +138,16 @@ fn rebounds(ladder: Ladder, room: Room, is_kicked: Bool, joint: Joint, face: Fac
 
 test "the floor gives back 35% of each knock, whatever its friction and the ladder's load" {
   ladder = Ladder { lean: 450, cans: Set.of([each(2, 8)]), can_mass: each(2, 40) }
-  found = rebounds(ladder, Room { floor: each(0, 10, 60) }, true, :top, :floor)
+  found = rebounds(ladder, Room { floor: each(0, 10, 60) }, 100, :top, :floor)
   expect found.size >= 3 and found.all(it => it.is_near(0.35, 0.005))
 }
 
 test "the far wall gives nothing back to a foot that glides into it" {
-  found = rebounds(Ladder { lean: 600 }, Room { right_wall: each(0, 90) }, true, :foot, :far_wall)
+  found = rebounds(Ladder { lean: 600 }, Room { right_wall: each(0, 90) }, 100, :foot, :far_wall)
   expect found is [share] and share.abs() < 0.005
 }
 
 test "nor does a ladder's own wall, to a top that falls back on it" {
-  found = rebounds(Ladder { lean: 800 }, Room { floor: 90 }, true, :top, :wall)
+  found = rebounds(Ladder { lean: 800 }, Room { floor: 90 }, 100, :top, :wall)
   expect found is [share] and share.abs() < 0.005
 }

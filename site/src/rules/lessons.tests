@@ -1,11 +1,11 @@
 // Each lesson has to do what its prompt says.
 import ./fall { Fall }
 
-fn stands(scene: Scene) -> Bool { Fall(scene, false).is_standstill() }
+fn stands(scene: Scene) -> Bool { Fall(scene, none).is_standstill() }
 
 test "the first ladder stands until it's kicked, and then ends well clear of the wall" {
   expect stands(scene_of(:first_kick))
-  expect Fall(scene_of(:first_kick), true).flights[0].film.at(9999).pose.top.x > 1.0
+  expect Fall(scene_of(:first_kick), 100).flights[0].film.at(9999).pose.top.x > 1.0
 }
 
 test "the ladder on the edge bears a can on rung 6, but not on rung 7" {

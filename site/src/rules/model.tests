@@ -29,7 +29,8 @@ data Guess { boot: Boot, doings: List<Doing> }
 type Model {
   step: F64,
   rod_length: F64,
-  weight: F64,
+  // The most that the boot shoves with, in newtons.
+  hardest_shove: F64,
   // The inverse of the joints' mass matrix, which is the same across as it is up.
   mobility: List<List<F64>>,
   planes: List<Plane>,
@@ -38,7 +39,7 @@ type Model {
   last_guess: Guess = Guess { boot: :left_behind, doings: [] },
 }
 
-fn Model.new(ladder: Ladder, room: Room, steps_per_second: Int) -> Model {
+fn Model.new(ladder: Ladder, room: Room, percent: Int, steps_per_second: Int) -> Model {
   (meters, rods) = (F64(ladder.length) / 100.0, if ladder.is_hinged { 2 } else { 1 })
   (near, far) = if ladder.side == :left {
     (room.left_wall, room.right_wall)
@@ -50,7 +51,7 @@ fn Model.new(ladder: Ladder, room: Room, steps_per_second: Int) -> Model {
   Model {
     step: 1.0 / F64(steps_per_second),
     rod_length: meters / F64(rods),
-    weight: 9.81 * masses.sum(row => row.sum()),
+    hardest_shove: 0.0981 * F64(percent) * masses.sum(row => row.sum()),
     mobility: List.filled_by(rods + 1, i => {
       unit = List.filled_by(rods + 1, j => if i == j { 1.0 } else { 0.0 })
       solve_linear(copy masses, unit) else panic("a ladder has mass")
@@ -172,7 +173,7 @@ const tiny = 1e-9
 fn Model.attempt(self, guess: Guess, contacts: [Contact], is_kicked: Bool) -> Spread? {
   shove = @at(0, vec2(1.0, 0.0))
   var speeds = @speeds.map(it => it - vec2(0.0, 9.81 * @step)), ties = List<Tie>()
-  if guess.boot == :shoving { speeds = @pushed(speeds, shove, @weight * @step) }
+  if guess.boot == :shoving { speeds = @pushed(speeds, shove, @hardest_shove * @step) }
   for i, contact in contacts { ties.append(@ties(contact, guess.doings[i])) }
   if guess.boot == :keeping_up { ties.push(Tie { reads: shove, acts: shove, speed: 3.0 }) }
   ties.append(@rods())
@@ -201,7 +202,7 @@ fn Model.attempt(self, guess: Guess, contacts: [Contact], is_kicked: Bool) -> Sp
 
   is_boot_right = match guess.boot {
     :shoving => is_kicked and speeds[0].x <= 3.0
-    :keeping_up => is_kicked and 0.0 <= impulses[next] <= @weight * @step
+    :keeping_up => is_kicked and 0.0 <= impulses[next] <= @hardest_shove * @step
     :left_behind => not is_kicked or speeds[0].x >= 3.0
   }
 
@@ -275,20 +276,22 @@ fn Model.shape(self) -> List<Point> {
   [foot, if @points.size == 3 { @points[1] } else { (foot + top) / 2.0 }, top]
 }
 
-// Follows a ladder for this many frames, at a whole number of steps to each.
+// Follows a ladder for this many frames, at a whole number of steps to each. Any kick comes at the
+// start, with this percentage of the ladder's loaded weight.
 pub fn course(
   ladder: Ladder,
   room: Room,
-  is_kicked: Bool,
+  kick: Int?,
   frames: Int,
   steps_per_second: Int,
 ) -> Course {
-  var model = Model(ladder, room, steps_per_second), found = Course { shapes: [model.shape()] }
+  var model = Model(ladder, room, kick else 0, steps_per_second)
+  var found = Course { shapes: [model.shape()] }
   top = model.points.size - 1
   var pushed_at = model.points[top].y
   for step in 1..=frames * steps_per_second / 240 {
     contacts = model.contacts()
-    model.speeds = model.find_speeds(contacts, is_kicked and 4 * step <= steps_per_second)
+    model.speeds = model.find_speeds(contacts, kick is not none and 4 * step <= steps_per_second)
     for i, Contact { joint, plane, knock, .. } in contacts {
       if model.last_guess.doings[i] == :leaving { continue }
       if joint == top and plane.normal.x > 0.0 { pushed_at = model.points[top].y }
@@ -306,7 +309,7 @@ pub fn course(
 }
 
 test "the model gives the textbook's answers on ice" {
-  found = course(Ladder { lean: 600 }, Room {}, false, 240, 4800)
+  found = course(Ladder { lean: 600 }, Room {}, none, 240, 4800)
   height = 12.0.sqrt()
   expect (found.parting else 0.0).is_near(height * 2.0 / 3.0, 0.002)
 

@@ -3,13 +3,13 @@ import vectors { vec2 }
 import ./body { Body, Coordinates, Lever }
 import ./contact { Reaction }
 import ./pose { Joint, Point, Pose }
-import ./scene { Ladder, Room, Roughness, Side, room_width }
+import ./scene { Ladder, Room, Roughness, Side, Strength, full_strength, room_width }
 import ./solver { Axis, Constraint, Searches, obeys_friction, slowest_slide }
 
 pub const steps_per_second = 1200
 const step_seconds = 1.0 / F64(steps_per_second)
 
-// A boot shoves the foot outward for a quarter of a second, with a force of the ladder's whole
+// A boot shoves the foot outward for a quarter of a second, with its kick's share of the ladder's
 // weight. It can't hurry a foot that's already going at its own speed, in meters a second.
 const boot_steps = steps_per_second / 4
 const boot_speed = 3.0
@@ -85,6 +85,8 @@ pub type Motion {
   // How the velocity changed in the latest step, unless that was by a knock.
   trend: Coordinates = Coordinates {},
   boot_steps_left: Int = 0,
+  // That of the latest kick.
+  pub readonly boot_strength: Strength = full_strength,
   searches: Searches = Searches(),
   // Only the surfaces that pushed in the latest step are here.
   pub readonly touches: List<Touch> = [],
@@ -141,7 +143,11 @@ pub fn Motion.touch(self, joint: Joint, face: Face) -> Touch? {
   try @touches.first_where(touch => touch.joint == joint and touch.face == face)
 }
 
-pub fn Motion.kick(edit self) { @boot_steps_left = boot_steps }
+// It takes over from any kick that's still shoving.
+pub fn Motion.kick(edit self, strength: Strength) {
+  (@boot_steps_left, @boot_strength) = (boot_steps, strength)
+}
+
 pub fn Motion.is_being_kicked(self) -> Bool { @boot_steps_left > 0 }
 
 pub fn Motion.step(edit self) {
@@ -200,7 +206,7 @@ fn Motion.boot_load(self) -> Coordinates {
   gauge = @body.lever(:foot, @place, @velocity).along(Face.floor.along)
   speed_per_newton = gauge.dot(@body.acceleration(@place, gauge)) * step_seconds
   to_keep_up = (boot_speed - gauge.dot(@velocity)) / speed_per_newton
-  gauge * to_keep_up.clamp(0.0, @body.weight())
+  gauge * to_keep_up.clamp(0.0, @body.weight() * (F64(@boot_strength) / 100.0))
 }
 
 // With strong friction, a bounce at a fixed share of the speed can add energy, which is known as

@@ -1,7 +1,7 @@
 // These compare the simulation with answers that are worked out on paper.
 import ./body { gravity }
 import ./diagram { Diagram }
-import ./scene { Lean, Rung }
+import ./scene { Lean, Rung, Strength }
 
 fn Motion.run(edit self, seconds: F64) {
   for _ in 0..(seconds * F64(steps_per_second)).to_int_clamped() { @step() }
@@ -116,9 +116,9 @@ test "a hinged ladder stands as an arch, if the floor can take its thrust" {
 }
 
 // Whatever happens, the surfaces don't give way, and only the boot adds energy.
-fn expect_lawful_kick(ladder: Ladder, room: Room) {
+fn expect_lawful_kick(ladder: Ladder, room: Room, strength: Strength = 100) {
   var motion = Motion.released(ladder, room)
-  motion.kick()
+  motion.kick(strength)
   var energy = motion.energy()
   for _ in 0..2 * steps_per_second {
     is_kicked = motion.is_being_kicked()
@@ -137,9 +137,14 @@ fn expect_lawful_kick(ladder: Ladder, room: Room) {
   }
 }
 
-test "a kicked ladder stays in the room, and obeys its contacts" (ladder: Ladder, room: Room) {
+test "a kicked ladder stays in the room, and obeys its contacts" (
+  ladder: Ladder,
+  room: Room,
+  strength: Strength,
+) {
   set_time_limit(120s)
   expect_lawful_kick(ladder, room)
+  expect_lawful_kick(ladder, room, strength: strength)
 }
 
 test "so does one that lands on both ends at once" {
@@ -255,10 +260,10 @@ fn expect_few_searches(take motion: Motion) {
   expect motion.searches.count < 500
 }
 
-test "no fall needs the search at step after step" (ladder: Ladder, room: Room, is_kicked: Bool) {
+test "no fall needs the search at step after step" (ladder: Ladder, room: Room, kick: Strength?) {
   set_time_limit(120s)
   var motion = Motion.released(ladder, room)
-  if is_kicked { motion.kick() }
+  if kick is some(strength) { motion.kick(strength) }
   expect_few_searches(motion)
 }
 

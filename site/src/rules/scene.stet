@@ -22,6 +22,11 @@ pub type Roughness = Int where 0 <= it <= roughest
 pub const icy: Roughness = 0
 pub const rough: Roughness = 60
 
+// The most that a kick shoves a foot with, as a percentage of its ladder's loaded weight.
+pub const gentlest = 5
+pub const full_strength = 100
+pub type Strength = Int where gentlest <= it <= full_strength
+
 pub type Centimeters = Int where 250 <= it <= 450
 pub type BendDegrees = Int where 10 <= it <= 90
 pub type Kilograms = Int where 2 <= it <= 40

@@ -2,7 +2,7 @@
 import ./film { Film }
 import ./motion { Motion }
 import ./pose { Pose }
-import ./scene { Ladder, Room, Roughness, roughest }
+import ./scene { Ladder, Room, Roughness, Strength, roughest }
 
 // A top has parted once it's this many meters from the wall.
 const clear_of_wall = 0.01
@@ -35,7 +35,7 @@ pub fn is_leaning(pose: Pose) -> Bool { pose.top.x < clear_of_wall and pose.top.
 pub data Parting { height: F64, share: F64, pose: Pose }
 
 pub type Event =
-  | kicked
+  | kicked(Strength)
   | slipped
   | parted(Parting)
   | returned
@@ -50,7 +50,9 @@ pub data Beat { frame: Size, event: Event }
 pub fn beats(film: Film) -> List<Beat> {
   var found = List<Beat>()
   for frame, shot in film.frames {
-    if shot.is_kicked { found.push(Beat { frame: frame - 1, event: :kicked }) }
+    if shot.kick is some(strength) {
+      found.push(Beat { frame: frame - 1, event: :kicked(strength) })
+    }
   }
 
   if first_slip(film) is some(beat) { found.push(beat) }

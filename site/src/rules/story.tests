@@ -1,5 +1,5 @@
-fn events(ladder: Ladder, room: Room, is_kicked: Bool = false) -> List<Event> {
-  beats(Film(ladder, room, is_kicked)).map(beat => beat.event)
+fn events(ladder: Ladder, room: Room, kick: Strength? = none) -> List<Event> {
+  beats(Film(ladder, room, kick)).map(beat => beat.event)
 }
 
 test "on ice, a ladder slips, parts at two thirds, lands and stops" {
@@ -14,16 +14,16 @@ test "on ice, a ladder slips, parts at two thirds, lands and stops" {
 test "a ladder that holds just stands" { expect events(Ladder {}, Room { floor: 60 }) == [:stood] }
 
 test "a rough floor catches a kicked foot" {
-  expect events(Ladder {}, Room { floor: 60 }, is_kicked: true) == [:kicked, :slipped, :stopped]
+  expect events(Ladder {}, Room { floor: 60 }, kick: 100) == [:kicked(100), :slipped, :stopped]
 }
 
 test "a foot that's stopped short rocks the top off the wall and back" {
-  expect events(Ladder {}, Room { floor: 90 }, is_kicked: true)
-    is [:kicked, :slipped, :parted(_), :returned, :stopped]
+  expect events(Ladder {}, Room { floor: 90 }, kick: 100)
+    is [:kicked(100), :slipped, :parted(_), :returned, :stopped]
 }
 
 test "a ladder that's already flat has no height to part from" {
-  expect not events(Ladder { lean: 0 }, Room {}, is_kicked: true).any(it => it is :parted(_))
+  expect not events(Ladder { lean: 0 }, Room {}, kick: 100).any(it => it is :parted(_))
 }
 
 test "a bare ladder at 60 degrees needs a friction of half its cotangent, which is 0.289" {

@@ -1,6 +1,6 @@
 // labels.tests has the browser measure a few scenes, and these try many more on paper.
 import ../rules/film { Film }
-import ../rules/scene { Ladder, Room }
+import ../rules/scene { Ladder, Room, Strength }
 
 // Half of a label's size in DejaVu Sans Bold, which is as wide as a system's typeface gets.
 fn half_size(arrow: Arrow, lettering: F64) -> Point {
@@ -30,14 +30,14 @@ fn expect_readable(arrows: [Arrow], camera: Camera, lettering: F64) {
 test "any ladder's arrows can be read all through its fall, on any screen and in either view" (
   ladder: Ladder,
   room: Room,
-  is_kicked: Bool,
+  kick: Strength?,
   is_starry: Bool,
   is_phone: Bool,
 ) {
   set_time_limit(120s)
   camera = if is_starry { Camera.on_corner(ladder.side) } else { Camera {} }
   lettering = if is_phone { 1.7 } else { 1.0 }
-  film = Film(ladder, room, is_kicked)
+  film = Film(ladder, room, kick)
   for i, frame in film.frames {
     // A knock has the longest arrows and labels.
     if i % 16 != 0 and frame.knocks.is_empty() and i != film.last_frame() { continue }
@@ -50,10 +50,10 @@ test "any ladder's arrows can be read all through its fall, on any screen and in
 test "each force on a resting ladder has an arrow the right way, unless it rounds to nothing" (
   ladder: Ladder,
   room: Room,
-  is_kicked: Bool,
+  kick: Strength?,
 ) {
   set_time_limit(120s)
-  film = Film(ladder, room, is_kicked)
+  film = Film(ladder, room, kick)
   diagram = Diagram(film.at(film.last_frame()).motion)
   if diagram.posture == :moving { return }
   arrows = lay_out(diagram, ladder.side, Camera {}, 1.0)

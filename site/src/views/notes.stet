@@ -48,7 +48,7 @@ fn whole_tale(is_crowded: Bool) -> List<(Size, Beat)> {
   var told = List<(Size, Beat)>()
   for index, flight in fall.flights {
     for beat in flight.beats {
-      is_minor = beat.event is :kicked | :slipped | :returned | :stopped | :cut_off
+      is_minor = beat.event is :kicked(_) | :slipped | :returned | :stopped | :cut_off
       if not (is_crowded and is_minor) { told.push((index, beat)) }
     }
   }
@@ -68,7 +68,7 @@ fn longest_lines(tale: [(Size, Beat)]) -> Text {
 }
 
 table sentence(event: Event) -> Text {
-  :kicked          => "A kick!"
+  :kicked(_)       => "A kick!"
   :slipped         => "The foot slips."
   :parted(parting) => "It leaves the wall {words.meters(parting.height)} up, at {words.percent(parting.share)} of its starting height."
   :returned        => "It falls back on the wall."

@@ -1,0 +1,72 @@
+// Kicks of every strength.
+import random
+import ./film { Film }
+import ./scene { Ladder, Room, Rung, Strength }
+import ./story { Event }
+
+fn events(film: Film) -> List<Event> { story.beats(film).map(it => it.event) }
+
+// It changes with the last bit of any joint's place, in any frame of these twice-kicked falls.
+fn fingerprint(count: Int) -> u64 {
+  var print: u64 = 0
+  for i in 0..count {
+    var rng = random.stream(2027, i)
+    ladder = Ladder {
+      length: rng.between(250, 450),
+      is_hinged: rng.chance(0.5),
+      bend: rng.between(10, 90),
+      lean: rng.between(0, 900),
+      cans: Set.of(List.filled_by(rng.below(3), _ => Rung(rng.below(11)))),
+      can_mass: rng.between(2, 40),
+    }
+
+    room = Room { left_wall: rng.below(91), floor: rng.below(91), right_wall: rng.below(91) }
+    for frame in Film(ladder, room, 100).kicked_at(rng.below(200), 100).frames {
+      (foot, knee, top) = (frame.pose.foot, frame.pose.knee, frame.pose.top)
+      for figure in [foot.x, foot.y, knee.x, knee.y, top.x, top.y, frame.steady_push] {
+        print = (print ^ figure.bits()) *% 1099511628211 +% (print >> 32)
+      }
+    }
+  }
+
+  print
+}
+
+test "at 100%, falls are exactly what they were before a kick had a strength" {
+  set_time_limit(120s)
+
+  // This was taken from the last version that had only one kind of kick.
+  expect fingerprint(300) == 910964088697894392
+}
+
+test "a foot moves just when the boot and the wall together ask too much of the floor" (
+  given: Ladder,
+  floor: scene.Roughness,
+) {
+  set_time_limit(120s)
+  ladder = Ladder { ..given, is_hinged: false, lean: 450 + given.lean % 450 }
+
+  // An icy wall's share of the weight, in percent, from the torques about the foot.
+  (rails, can) = (3.0 * ladder.meters(), F64(ladder.can_mass))
+  torque = rails / 2.0 + ladder.cans.keys().sum(rung => can * F64(rung) / 10.0)
+  mass = rails + can * F64(ladder.cans.size)
+  spare = F64(floor) - 100.0 * torque / mass / (F64(ladder.lean) / 10.0).to_radians().tan()
+  below = spare.floor().to_int_clamped()
+  for strength in [5, below - 1, below, below + 1].filter_map(it => Strength.of(it)) {
+    if F64(strength).is_near(spare, 0.01) { continue }
+    told = events(Film(ladder, Room { floor }, strength))
+    expect (told == [:kicked(strength), :stood]) == (F64(strength) < spare)
+    expect told.has(:slipped) == (F64(strength) > spare)
+  }
+}
+
+test "a kick that comes while the last is shoving takes over, for a fresh quarter of a second" {
+  (first, second) = each((100, 10), (10, 100))
+  film = Film(Ladder { lean: 700 }, Room { floor: 40 }, first).kicked_at(12, second)
+  shoved = film.frames.filter(it => it.motion.is_being_kicked())
+
+  // The sixtieth frame of a kick ends as the boot comes off.
+  expect shoved.map(it => it.motion.boot_strength)
+    == List.filled(12, Strength(first)) + List.filled(59, Strength(second))
+  expect events(film).any(it => it is :landed(_)) == (second == 100)
+}
