@@ -92,8 +92,14 @@ pub type Motion {
   pub readonly touches: List<Touch> = [],
   // Whether one of them met a joint that was coming at it. If so, their forces measure nothing.
   pub readonly is_jolted: Bool = false,
+  // The touches that it rested on when it was kicked, for as long as it hasn't moved. A shove can
+  // leave its own straining against each other, even once that's over.
+  rested_on: List<Touch>? = none,
 }
   claim every touch in @touches { is_lawful(touch, @room, @side) }
+  claim if @rested_on is some(before) {
+    every touch in before { is_lawful(touch, @room, @side) and not touch.is_sliding() }
+  }
 
 // The ladder at the instant that the hand lets go, with the forces that it's about to feel.
 pub fn Motion.released(ladder: Ladder, room: Room) -> Motion {
@@ -122,6 +128,7 @@ pub fn Motion.is_steady(self) -> Bool {
 // may be from the step that stopped it, and those don't balance.
 pub fn Motion.resting_touches(self) -> List<Touch>? {
   if not @is_still() { return none }
+  if @rested_on is some(before) { return before }
   var trial = Motion { ..self, boot_steps_left: 0 }
   for _ in 0..settling_steps { trial.step() }
   if not trial.is_still() { return none }
@@ -145,6 +152,7 @@ pub fn Motion.touch(self, joint: Joint, face: Face) -> Touch? {
 
 // It takes over from any kick that's still shoving.
 pub fn Motion.kick(edit self, strength: Strength) {
+  @rested_on = @resting_touches()
   (@boot_steps_left, @boot_strength) = (boot_steps, strength)
 }
 
@@ -184,6 +192,7 @@ pub fn Motion.step(edit self) {
   @place += velocity * step_seconds
   @touches = pushes
   if @is_being_kicked() { @boot_steps_left -= 1 }
+  if @rested_on is not none and not @is_still() { @rested_on = none }
 }
 
 // Whether a joint that's pushed in the coming step is arriving at its surface. One that's too slow
