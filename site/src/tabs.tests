@@ -1,7 +1,10 @@
 // A class that's got ready with one tab for each demonstration.
 import random
 import test_tabs { BrowserTab, TabStorageArea, css, open_blank_tab, open_tab }
-import ./helpers { click_each, is_at, kept_rows, kept_traces, lesson_of, rail, ticks, trace_of }
+import ./helpers {
+  click_each, is_at, kept_figures, kept_rows, kept_traces, lesson_of, rail, refusal, ticks,
+  trace_of,
+}
 
 with test_tabs
 
@@ -137,6 +140,36 @@ test "a board that was saved before falls could be kept opens with none" {
   second.store(area, key, shared_board)
   second.visit("/")
   expect second.value("Lean") == "600" and kept_rows(second).is_empty()
+}
+
+// As the page wrote it before a kick had a strength, with one fall that was kicked twice.
+const edge_scene =
+  `{"room":{"left_wall":0,"floor":30,"right_wall":0},"ladders":[{"side":"left","length":400,`
+    + `"is_hinged":false,"bend":26,"lean":630,"chalks":[],"cans":[],"can_mass":20}]}`
+
+const board_without_strengths = `{"lesson":"on_the_edge","scene":`
+  + edge_scene
+  + `,"shelf":{"entries":[[2,{"fall":{"lesson":"on_the_edge","scene":`
+  + edge_scene
+  + `,"kicks":[0,24],"outcomes":[{"paths":[],"leaving":{"frame":134,"height":2.152159155702142,`
+  + `"share":0.603856172002382},"landing":{"frame":205,"speed":9.48570418514366},`
+  + `"stays_put":false}]},"is_ticked":true}]]}}`
+
+test "a fall that was kept before kicks had strengths is still kept, with its kicks at 100%" {
+  tab = open_blank_tab()
+  (area, key) = each((TabStorageArea.local, "board"), (TabStorageArea.session, "tab-board"))
+  tab.store(area, key, board_without_strengths)
+  tab.visit("/")
+  for _ in 0..2 {
+    expect kept_figures(tab) == ["2: 63.0°, 3.56 m, 0.56 s, 2.15 m, 60%, 0.85 s, 9.5 m/s"]
+    expect kept_rows(tab)[0][1].ends_with("; kicked at 0.00 s and 0.10 s")
+    tab.reload()
+  }
+
+  tab.click("Kick")
+  tab.type("Time", "24")
+  tab.click("Kick")
+  expect refusal(tab) == "This is already kept as fall 2."
 }
 
 // Whether one of these is a change depends on the board, except that a kick or a layer never is.

@@ -1,6 +1,7 @@
 // Everything that's on the blackboard. A guided run is kept as each ladder's sweep, and the free
 // run as one Fall. Traces are worked out from those, so going over a curve again can't double it.
 import ./fall { Fall }
+import ./film { Kick }
 import ./ideal
 import ./motion
 import ./pose { Point, Pose }
@@ -80,8 +81,8 @@ pub fn Board.kick_again(edit self, frame: Size) {
   if @fall is some(fall) { @fall = Frozen.of(fall.kicked_at(frame, full_strength)) }
 }
 
-// Lets the ladders go, with a kick at each of these frames.
-pub fn Board.replay(edit self, kicks: [Size]) {
+// Lets the ladders go, and gives them these kicks.
+pub fn Board.replay(edit self, kicks: [Kick]) {
   claim identical(@scene, old @scene)
   claim @fall is some(fall) and identical(fall.scene, @scene)
 

@@ -1,6 +1,6 @@
 // A free run of every ladder in a scene, on one clock.
 import ./diagram { Diagram }
-import ./film { Film, Frame }
+import ./film { Film, Frame, Kick }
 import ./motion { is_lawful }
 import ./scene { Scene, Strength }
 import ./story { Beat }
@@ -68,17 +68,18 @@ pub fn Fall.kicked_at(self, frame: Size, strength: Strength) -> Fall {
   Fall { scene: @scene, flights: @flights.map(it => flight(it.film.kicked_at(frame, strength))) }
 }
 
-pub fn Fall.with_kicks(scene: Scene, kicks: [Size]) -> Fall {
+pub fn Fall.with_kicks(scene: Scene, kicks: [Kick]) -> Fall {
   claim identical(result.scene, scene)
 
   flights = scene.ladders.map(ladder => flight(Film.with_kicks(ladder, scene.room, kicks)))
   Fall { scene, flights }
 }
 
-// The frame of each kick, in order. Every ladder gets them all, so the first can speak for the
-// rest.
-pub fn Fall.kicks(self) -> List<Size> {
-  @flights[0].beats.filter(it => it.event is :kicked(_)).map(it => it.frame)
+// The kicks, in order. Every ladder gets them all, so the first can speak for the rest.
+pub fn Fall.kicks(self) -> List<Kick> {
+  @flights[0].beats.filter_map(it => {
+    if it.event is :kicked(strength) { Kick { frame: it.frame, strength } } else { none }
+  })
 }
 
 pub fn Fall.last_frame(self) -> Size { @flights.map(it => it.film.last_frame()).max() else 0 }

@@ -30,28 +30,35 @@ test "a kick takes away those at its own moment and later, and the rest give the
   )
   var fall = fall_of([steep, shallow], none)
   for frame in frames { fall = fall.kicked_at(frame, 100) }
-  expect fall.kicks() == kicks and Fall.with_kicks(fall.scene, kicks) == fall
+  expect fall.kicks() == kicks.map(frame => Kick { frame, strength: 100 })
+  expect Fall.with_kicks(fall.scene, fall.kicks()) == fall
+}
+
+test "each kick has its own strength, and one at the same moment replaces it" {
+  fall = fall_of([steep, shallow], 40).kicked_at(12, 90).kicked_at(12, 5)
+  expect fall.kicks() == [Kick { frame: 0, strength: 40 }, Kick { frame: 12, strength: 5 }]
 }
 
 test "a kick that comes after a gliding ladder's recording has run out is given again too" {
   glider = Ladder { length: 250, lean: 20 }
   fall = Fall(Scene { room: Room {}, ladders: [glider] }, none)
   expect fall.flights[0].beats.last()?.event == :cut_off
-  expect Fall.with_kicks(fall.scene, [2500]) == fall.kicked_at(2500, 100)
+  expect Fall.with_kicks(fall.scene, [Kick { frame: 2500, strength: 100 }])
+    == fall.kicked_at(2500, 100)
 }
 
 type KickFrame = Int where 0 <= it <= 600
-type KickFrames = List<KickFrame> where it.size <= 3
+type Kicks = List<(KickFrame, Strength)> where it.size <= 3
 
 test "any fall can be had again from its scene and its kicks" (
   ladder: Ladder,
   room: Room,
-  is_kicked: Bool,
-  frames: KickFrames,
+  kick: Strength?,
+  later: Kicks,
 ) {
   set_time_limit(120s)
-  var fall = Fall(Scene { room, ladders: [ladder] }, if is_kicked { 100 } else { none })
-  for frame in frames { fall = fall.kicked_at(frame, 100) }
+  var fall = Fall(Scene { room, ladders: [ladder] }, kick)
+  for (frame, strength) in later { fall = fall.kicked_at(frame, strength) }
   expect Fall.with_kicks(fall.scene, fall.kicks()) == fall
 }
 

@@ -1,8 +1,9 @@
 // One ladder's free run, recorded ahead of time so that it can be played, slowed and wound back.
+import json { Json }
 import ./body { Body }
 import ./motion { Motion, Touch, resting_steps, steps_per_second }
 import ./pose { Pose }
-import ./scene { Ladder, Room, Strength, full_strength }
+import ./scene { Ladder, Room, Strength }
 
 pub const frames_per_second = 240
 
@@ -14,6 +15,9 @@ const longest_frames = longest_seconds * frames_per_second
 const resting_frames = resting_steps * frames_per_second / steps_per_second
 
 pub fn seconds(frame: Int) -> F64 { F64(frame) / F64(frames_per_second) }
+
+// `frame` is the one that was shown as it was given.
+pub data Kick is Json { frame: Size, strength: Strength }
 
 pub data Frame {
   motion: Motion,
@@ -107,20 +111,20 @@ pub fn Film.kicked_at(self, frame: Size, strength: Strength) -> Film {
   Film { frames: recorded(frames, strength) }
 }
 
-// The run that comes of a kick at each of these frames, which are in order. It's what `kicked_at`
+// The run that comes of these kicks, which are in order. It's what `kicked_at`
 // would make of them one by one, but each stretch is only recorded as far as the next kick.
-pub fn Film.with_kicks(ladder: Ladder, room: Room, kicks: [Size]) -> Film {
+pub fn Film.with_kicks(ladder: Ladder, room: Room, kicks: [Kick]) -> Film {
   claim result.is_of(ladder, room)
 
   var frames: List<Frame> = [Frame.first(ladder, room)], latest: Strength? = none
   for kick in kicks {
-    if kick >= frames.size {
-      wanted = kick + 1 - frames.size
+    if kick.frame >= frames.size {
+      wanted = kick.frame + 1 - frames.size
       frames = recorded(frames, latest, most: min(wanted, longest_frames))
     }
 
-    while frames.size <= kick { frames.push(frames[frames.size - 1]) }
-    latest = full_strength
+    while frames.size <= kick.frame { frames.push(frames[frames.size - 1]) }
+    latest = kick.strength
   }
 
   Film { frames: recorded(frames, latest) }

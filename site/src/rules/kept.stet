@@ -3,8 +3,9 @@
 import json { Json }
 import ./board { Board }
 import ./fall { Fall, Flight }
+import ./film { Kick }
 import ./lessons { Lesson }
-import ./scene { Ladder, Room, Rung, Scene, top_rung }
+import ./scene { Ladder, Room, Rung, Scene, full_strength, top_rung }
 import ./sketch
 
 // `share` compares the top's height with where it started.
@@ -20,9 +21,9 @@ pub data Outcome is Json {
 }
 
 // Two falls are the same just when they have the same causes.
-pub data Causes { room: Room, ladders: List<Ladder>, kicks: List<Size> }
+pub data Causes { room: Room, ladders: List<Ladder>, kicks: List<Kick> }
 
-pub fn Causes.new(scene: Scene, kicks: List<Size>) -> Causes {
+pub fn Causes.new(scene: Scene, kicks: List<Kick>) -> Causes {
   Causes { room: scene.room, ladders: scene.ladders.map(as_it_falls), kicks }
 }
 
@@ -36,7 +37,7 @@ fn as_it_falls(ladder: Ladder) -> Ladder {
 }
 
 // Falls are the same just when their surfaces, ladders, leans and kicks are.
-pub proof fn causes_tell_falls_apart(a: Scene, b: Scene, a_kicks: List<Size>, b_kicks: List<Size>) {
+pub proof fn causes_tell_falls_apart(a: Scene, b: Scene, a_kicks: List<Kick>, b_kicks: List<Kick>) {
   claim (Causes(a, a_kicks) == Causes(b, b_kicks))
     == (a.room == b.room
       and a_kicks == b_kicks
@@ -61,7 +62,7 @@ pub fn causes_of(fall: Fall) -> Causes { Causes(fall.scene, fall.kicks()) }
 pub type Kept {
   pub readonly lesson: Lesson,
   pub readonly scene: Scene,
-  pub readonly kicks: List<Size>,
+  pub readonly kicks: List<Kick>,
   pub readonly outcomes: List<Outcome>,
 }
   claim @outcomes.size == @scene.ladders.size
@@ -70,7 +71,22 @@ pub type Kept {
     every rung in 0..=top_rung { it.paths.has(rung) == @scene.ladders[i].chalks.has(rung) }
   }
 
-pub Kept is Json
+pub Kept is Json {
+  version = 2
+  fn upgrade(take old: KeptV1) -> Kept {
+    kicks = old.kicks.map(frame => Kick { frame, strength: full_strength })
+    Kept { lesson: old.lesson, scene: old.scene, kicks, outcomes: old.outcomes }
+  }
+}
+
+// A fall as it was saved before a kick had a strength.
+type KeptV1 { lesson: Lesson, scene: Scene, kicks: List<Size>, outcomes: List<Outcome> }
+  claim @outcomes.size == @scene.ladders.size
+  claim every i, it in @outcomes {
+    every rung in 0..=top_rung { it.paths.has(rung) == @scene.ladders[i].chalks.has(rung) }
+  }
+
+pub KeptV1 is Json
 
 // The whole of the board's fall, or none if it has none.
 pub fn Kept.of(lesson: Lesson, board: Board) -> Kept? {

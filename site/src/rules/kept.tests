@@ -4,6 +4,8 @@ import ./lessons { scene_of }
 import ./pose { Point, distance_to_segment }
 import ./scene { Sweep }
 
+const kick = Kick { frame: 7, strength: 100 }
+
 fn fallen(scene: Scene, is_kicked: Bool = false) -> Board {
   var board = Board(scene)
   board.let_go(is_kicked)
@@ -32,7 +34,8 @@ test "a fall is kept at the lean that it started from, with the chalks and curve
   board.set_scene(changed)
 
   kept = keep(board)
-  expect kept.kicks == [120] and kept.outcomes[0].paths.keys() == [5, 10]
+  expect kept.kicks == [Kick { frame: 120, strength: 100 }]
+  expect kept.outcomes[0].paths.keys() == [5, 10]
   expect kept.scene.ladders
     == [Ladder { lean: 750, sweep: Sweep { low: 500, high: 750 }, chalks: Set.of([5, 10]) }]
   expect kept.outcomes[0].paths[10].starts_with("M0 -3864L")
@@ -41,14 +44,14 @@ test "a fall is kept at the lean that it started from, with the chalks and curve
 test "a fall is the same whatever its chalks, its curves and the settings that it doesn't use" {
   plain = Scene { room: Room {}, ladders: [Ladder {}] }
   other = Ladder { chalks: Set.of([3]), sweep: Sweep { low: 0, high: 9 }, bend: 80, can_mass: 30 }
-  expect Causes(plain, [7]) == Causes(Scene { ..plain, ladders: [other] }, [7])
+  expect Causes(plain, [kick]) == Causes(Scene { ..plain, ladders: [other] }, [kick])
 }
 
 test "any other difference makes another fall" {
   ladder = Ladder { is_hinged: true, cans: Set.of([3]) }
   first = Scene { room: Room {}, ladders: [ladder] }
-  var second = copy first, kicks: List<Size> = [7]
-  match each(0..11) {
+  var second = copy first, kicks: List<Kick> = [kick]
+  match each(0..12) {
     0 => second.room.right_wall = 1
     1 => second.ladders[0].side = :right
     2 => second.ladders[0].length = 401
@@ -58,11 +61,12 @@ test "any other difference makes another fall" {
     6 => second.ladders[0].can_mass = 11
     7 => second.ladders[0].lean = 721
     8 => second.ladders.push(ladder)
-    9 => kicks = [8]
+    9 => kicks[0].frame = 8
+    10 => kicks[0].strength = 99
     else => kicks = []
   }
 
-  expect Causes(first, [7]) != Causes(second, kicks)
+  expect Causes(first, [kick]) != Causes(second, kicks)
 }
 
 test "each kept trace runs from end to end of its chalk's path, and stays within 2 mm of it" (

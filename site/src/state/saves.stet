@@ -6,7 +6,7 @@ import ../rules/scene { Scene }
 import ../rules/shelf { Shelf }
 
 pub data Saved { lesson: Lesson = :first_kick, scene: Scene? = none, shelf: Shelf = Shelf() }
-pub Saved is Json
+pub Saved is Json { is_saved = true }
 
 // This tab's board, and the one that was changed last in any tab. They're only read as the page
 // opens, so that another tab can't move a ladder in mid-lesson.

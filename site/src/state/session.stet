@@ -1,7 +1,7 @@
 // The board, and what the teacher is doing with it.
 import ../rules/board { Board }
 import ../rules/diagram { Diagram }
-import ../rules/film { Frame, frames_per_second }
+import ../rules/film { Frame, Kick, frames_per_second }
 import ../rules/scene { Lean, Scene, upright }
 import ../rules/sketch { Camera }
 import ./display
@@ -111,7 +111,7 @@ fn drop(is_kicked: Bool = false) {
   play_from_start()
 }
 
-pub fn replay(kicks: [Size]) {
+pub fn replay(kicks: [Kick]) {
   @board.replay(kicks)
   play_from_start()
 }

@@ -1,8 +1,9 @@
 // What the table of kept falls says of each ladder.
 import fields
+import ../rules/film { Kick }
 import ../rules/ideal
 import ../rules/kept { Kept, Outcome }
-import ../rules/scene { Ladder, Room, Surface }
+import ../rules/scene { Ladder, Room, Surface, full_strength }
 import ../rules/shelf { Number, Shelf }
 import ./words
 
@@ -102,10 +103,15 @@ fn frictions(room: Room) -> Text {
   Surface.all.map(it => "{it.label.lower_ascii()} {words.friction(room.roughness(it))}").join(", ")
 }
 
-fn release(kicks: [Size]) -> Text {
+fn release(kicks: [Kick]) -> Text {
   first = kicks.first() else return "let go"
-  kicked = "kicked at {listed(kicks.map(words.time))}"
-  if first == 0 { kicked } else { "let go and then {kicked}" }
+  kicked = "kicked at {listed(kicks.map(moment))}"
+  if first.frame == 0 { kicked } else { "let go and then {kicked}" }
+}
+
+fn moment(kick: Kick) -> Text {
+  time = words.time(kick.frame)
+  if kick.strength == full_strength { time } else { "{time} ({kick.strength}% strength)" }
 }
 
 fn listed(items: [Text]) -> Text {
