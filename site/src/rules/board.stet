@@ -5,7 +5,7 @@ import ./film { Kick }
 import ./ideal
 import ./motion
 import ./pose { Point, Pose }
-import ./scene { Ladder, Lean, Rung, Scene, full_strength, top_rung }
+import ./scene { Ladder, Lean, Rung, Scene, Strength, top_rung }
 
 pub type Run = guided | free
 
@@ -13,7 +13,7 @@ pub type Board { pub readonly scene: Scene, pub readonly fall: Frozen<Fall>? }
   // The free run on the board is never left over from other ladders, cans or surfaces.
   claim if @fall is some(fall) { is_same_apparatus(fall.scene, @scene) }
 
-// Whether two scenes differ only in their chalks, and in what the hand has done.
+// Whether two scenes differ only in their chalks, the next kick, and what the hand has done.
 fn is_same_apparatus(a: Scene, b: Scene) -> Bool {
   claim result
     == (a.room == b.room
@@ -57,28 +57,35 @@ pub fn Board.guide(edit self, index: Size, lean: Lean) {
   @scene.ladders[index].guide(lean)
 }
 
+pub fn Board.set_kick_strength(edit self, strength: Strength) {
+  claim identical(@fall, old @fall)
+  claim identical(@scene, Scene { ..old @scene, kick_strength: strength })
+
+  @scene.kick_strength = strength
+}
+
 // A new free run takes the place of the last one.
 pub fn Board.let_go(edit self, is_kicked: Bool) {
   claim identical(@scene, old @scene)
   claim @fall is some(fall) and identical(fall.scene, @scene)
 
-  // A kick goes to every ladder.
+  // A kick goes to every ladder, at the strength that's set.
   claim @fall is some(fall) and every it in fall.flights {
-    it.film.opening_kick() == if is_kicked { some(full_strength) } else { none }
+    it.film.opening_kick() == if is_kicked { some(@scene.kick_strength) } else { none }
   }
 
-  @fall = Frozen.of(Fall(@scene, if is_kicked { full_strength } else { none }))
+  @fall = Frozen.of(Fall(@scene, if is_kicked { @scene.kick_strength } else { none }))
 }
 
 pub fn Board.kick_again(edit self, frame: Size) {
   claim identical(@scene, old @scene)
   claim if (old @fall) is some(before) {
     @fall is some(after) and every i, it in before.flights {
-      after.flights[i].film.adds_kick_to(it.film, frame, full_strength)
+      after.flights[i].film.adds_kick_to(it.film, frame, @scene.kick_strength)
     }
   }
 
-  if @fall is some(fall) { @fall = Frozen.of(fall.kicked_at(frame, full_strength)) }
+  if @fall is some(fall) { @fall = Frozen.of(fall.kicked_at(frame, @scene.kick_strength)) }
 }
 
 // Lets the ladders go, and gives them these kicks.

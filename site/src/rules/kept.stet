@@ -57,8 +57,8 @@ spec fn fall_alike(a: Ladder, b: Ladder) -> Bool {
 
 pub fn causes_of(fall: Fall) -> Causes { Causes(fall.scene, fall.kicks()) }
 
-// `scene` has the leans that the fall started from, and the chalks and curves that it was kept
-// with.
+// `scene` has the leans that the fall started from, and the chalks, curves and slider that it
+// was kept with.
 pub type Kept {
   pub readonly lesson: Lesson,
   pub readonly scene: Scene,
@@ -99,6 +99,7 @@ pub fn Kept.of(lesson: Lesson, board: Board) -> Kept? {
   claim if result is some(kept) and board.fall is some(fall) {
     kept.lesson == lesson
       and kept.scene.room == board.scene.room
+      and kept.scene.kick_strength == board.scene.kick_strength
       and kept.scene.ladders.size == board.scene.ladders.size
       and every i, ladder in board.scene.ladders {
         identical(kept.scene.ladders[i], Ladder { ..ladder, lean: fall.scene.ladders[i].lean })
@@ -112,7 +113,7 @@ pub fn Kept.of(lesson: Lesson, board: Board) -> Kept? {
   })
 
   outcomes = List.filled_by(count, i => outcome(board, i, fall.flights[i]))
-  Kept { lesson, scene: Scene { room: board.scene.room, ladders }, kicks: fall.kicks(), outcomes }
+  Kept { lesson, scene: Scene { ..board.scene, ladders }, kicks: fall.kicks(), outcomes }
 }
 
 pub fn Kept.causes(self) -> Causes { Causes(@scene, @kicks) }

@@ -129,5 +129,6 @@ pub fn toggle(edit rungs: Set<Rung>, rung: Rung) {
 
 pub type Ladders = List<Ladder> where 1 <= it.size <= max_ladders
 
-pub data Scene { room: Room, ladders: Ladders }
+// `kick_strength` is that of the next kick. Those that have been given each keep their own.
+pub data Scene { room: Room, ladders: Ladders, kick_strength: Strength = full_strength }
 pub Scene is Json

@@ -2,7 +2,7 @@
 import ../rules/board { Board }
 import ../rules/diagram { Diagram }
 import ../rules/film { Frame, Kick, frames_per_second }
-import ../rules/scene { Lean, Scene, upright }
+import ../rules/scene { Lean, Scene, Strength, upright }
 import ../rules/sketch { Camera }
 import ./display
 import ./keeping
@@ -17,6 +17,7 @@ const slow_pace = 0.25
 pub var board = Board(saves.opening_scene())
 pub live room = @board.scene.room
 pub live ladders = @board.scene.ladders
+pub live kick_strength = @board.scene.kick_strength
 
 // The ladders are either held at their leans, or shown at some moment of the free run.
 type Stance = held | paused | playing
@@ -95,6 +96,8 @@ pub fn stand_up() {
 }
 
 pub fn let_go() { drop(is_kicked: false) }
+
+pub fn set_kick_strength(strength: Strength) { @board.set_kick_strength(strength) }
 
 // A ladder that's still on its wall is kicked where it is. Otherwise they all start over.
 pub fn kick() {

@@ -1,8 +1,10 @@
 // The buttons under the board, and the timeline of the free run.
 import icons { Icon }
+import ../rules/scene { full_strength, gentlest }
 import ../rules/shelf { Verdict }
 import ../state/keeping
 import ../state/session
+import ./setup { Slider }
 import ./words
 
 pub view Controls() {
@@ -21,7 +23,21 @@ pub view Controls() {
       <button class="ghost" on.click={session.wipe()}><Icon name={icons.eraser}/>"Wipe"</button>
     </div>
     <Timeline/>
+    <KickStrength/>
     <Keep/>
+  </div>
+}
+
+view KickStrength() {
+  <div class="strength">
+    <Slider
+      label="Kick strength"
+      low={gentlest}
+      high={full_strength}
+      at={session.kick_strength}
+      shown="{session.kick_strength}%"
+      on.slide={session.set_kick_strength(value)}
+    />
   </div>
 }
 

@@ -1,5 +1,5 @@
 // The running commentary, which is written in the empty part of the board.
-import ../rules/scene { Ladder, Room }
+import ../rules/scene { Ladder, Room, Strength, full_strength }
 import ../rules/story { Beat, Event }
 import ../state/display
 import ../state/session
@@ -68,7 +68,7 @@ fn longest_lines(tale: [(Size, Beat)]) -> Text {
 }
 
 table sentence(event: Event) -> Text {
-  :kicked(_)       => "A kick!"
+  :kicked(strength) => kick_sentence(strength)
   :slipped         => "The foot slips."
   :parted(parting) => "It leaves the wall {words.meters(parting.height)} up, at {words.percent(parting.share)} of its starting height."
   :returned        => "It falls back on the wall."
@@ -76,6 +76,10 @@ table sentence(event: Event) -> Text {
   :stood           => "It stays put."
   :stopped         => "It comes to rest."
   :cut_off         => "It's still moving when the recording ends."
+}
+
+fn kick_sentence(strength: Strength) -> Text {
+  if strength == full_strength { "A kick!" } else { "A kick, at {strength}% strength!" }
 }
 
 view Forecast() {

@@ -179,7 +179,7 @@ pub view Choice(is_on: Bool, on.pick, children: view(), ...button) {
   <button class="small" aria-pressed={is_on} on.click={on.pick()} ...>children()</button>
 }
 
-view Slider(
+pub view Slider(
   label: Str,
   name: Str? = none,
   low: Int,
