@@ -1,6 +1,9 @@
 // The Kick strength slider.
 import test_tabs { BrowserTab, css, open_blank_tab, open_tab, wait }
-import ./helpers { card, click_each, labels, open_lesson, open_scene, rail, trace_of }
+import ./helpers {
+  card, click_each, kept_figures, kept_rows, kept_traces, labels, open_lesson, open_scene, rail,
+  refusal, trace_of,
+}
 import ./rules/scene { Ladder, Room }
 
 with test_tabs
@@ -152,6 +155,52 @@ test "Wipe, Guide and a change to the apparatus leave the slider where it is" {
   kick_at(tab, 35)
   click_each(tab, ["Wipe", "Hinged", "Floor rough", "Add a ladder", "Guide", "Let go"])
   expect strength_of(tab) == "35%"
+}
+
+test "a kick of another strength makes another fall, and the slider alone doesn't" {
+  tab = open_lesson("Two thirds")
+  click_each(tab, ["Kick", "Keep", "Stand up"])
+  tab.type("Kick strength", "40")
+  expect refusal(tab) == "This is already kept as fall 1." and kept_traces(tab)[0] == 0
+  click_each(tab, ["Kick", "Keep"])
+  expect kept_traces(tab)[..2] == [2, 0]
+  expect kept_figures(tab) == [
+    "1: 75.0°, 3.86 m, 0.55 s, 2.77 m, 72%, 0.92 s, 10.4 m/s",
+    "2: 75.0°, 3.86 m, 0.62 s, 2.74 m, 71%, 0.99 s, 10.3 m/s",
+  ]
+  expect kept_rows(tab)[0][1].ends_with("; kicked at 0.00 s")
+  expect kept_rows(tab)[1][1].ends_with("; kicked at 0.00 s (40% strength)")
+
+  click_each(tab, ["Let go", "Keep"])
+  tab.type("Kick strength", "5")
+  tab.click("Let go")
+  expect refusal(tab) == "This is already kept as fall 3."
+}
+
+test "Replay gives each kick its own strength, and puts the slider back to where it was at Keep" {
+  tab = open_test_ladder()
+  kick_at(tab, 40)
+  tab.type("Time", "120")
+  kick_at(tab, 100)
+  told = whole_tale(tab)
+  tab.type("Kick strength", "15")
+  tab.click("Keep")
+  tab.type("Kick strength", "70")
+  tab.reload()
+  expect kept_rows(tab)[0][1].ends_with("; kicked at 0.00 s (40% strength) and 0.50 s")
+
+  tab.click("Replay fall 1")
+  expect whole_tale(tab) == told and strength_of(tab) == "15%"
+  expect refusal(tab) == "This is already kept as fall 1."
+  tab.click("Undo")
+  expect strength_of(tab) == "70%"
+}
+
+test "the row of a kick that moved nothing says so" {
+  tab = open_test_ladder()
+  kick_at(tab, 21)
+  tab.click("Keep")
+  expect kept_rows(tab)[0][1].ends_with("; kicked at 0.00 s (21% strength), stays put")
 }
 
 test "the slider is just below Kick on any screen, with room for each percent" {

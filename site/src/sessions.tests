@@ -11,7 +11,17 @@ data Seen { lesson: Text, row: List<Text>, path: List<Vec2<F64>>, is_ticked: Boo
 
 data Model { tab: BrowserTab, falls: Map<Int, Seen> = Map(), removed: (Int, Seen)? = none }
 
-type Deed = press(Text) | lean | kick_later | keep | tick | replay | remove | undo | reload
+type Deed =
+  | press(Text)
+  | lean
+  | strength
+  | kick_later
+  | keep
+  | tick
+  | replay
+  | remove
+  | undo
+  | reload
 
 fn whole_trace(tab: BrowserTab) -> List<Vec2<F64>> {
   tab.type("Time", tab.attribute(css(".timeline input"), "max") else panic("it has an end"))
@@ -40,6 +50,7 @@ fn Model.act(edit self, deed: Deed, roll: Int) {
       }
     }
     (:lean, _) => @tab.type("Lean", "{300 + roll * 10}")
+    (:strength, _) => @tab.type("Kick strength", "{5 + roll}")
     (:kick_later, _) => {
       @tab.click("Let go")
       @tab.type("Time", "{roll}")
@@ -91,7 +102,9 @@ test "a kept fall's row, trace and replay never change, and only Remove takes it
     "First kick", "Two thirds", "Wipe", "Kick", "Let go", "Hinged", "Right", "Floor rough",
     "Paint on rung 8", "Chalk on rung 1",
   ]
-  others: List<Deed> = [:lean, :kick_later, :keep, :keep, :tick, :replay, :remove, :undo, :reload]
+  others: List<Deed> = [
+    :lean, :strength, :kick_later, :keep, :keep, :tick, :replay, :remove, :undo, :reload,
+  ]
   choices = buttons.map(it => Deed.press(it)) + others + others
   var models = [Model { tab: open_tab("/") }, Model { tab: open_tab("/") }]
   for _ in 0..60 {

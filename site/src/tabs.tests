@@ -166,10 +166,17 @@ test "a fall that was kept before kicks had strengths is still kept, with its ki
     tab.reload()
   }
 
+  expect tab.value("Kick strength") == "100"
   tab.click("Kick")
   tab.type("Time", "24")
   tab.click("Kick")
   expect refusal(tab) == "This is already kept as fall 2."
+
+  tab.type("Kick strength", "5")
+  tab.click("Replay fall 2")
+  tab.type("Time", "205")
+  told = tab.texts(css(".notes li"))
+  expect told.has("0.10 s A kick!") and told.last() == "0.85 s It hits the floor at 9.5 m/s."
 }
 
 // Whether one of these is a change depends on the board, except that a kick or a layer never is.
@@ -184,7 +191,7 @@ table Button | label: Str {
   forces     | "Forces"
 }
 
-type Deed = press(Button) | lean | reload | close
+type Deed = press(Button) | lean | strength | reload | close
 type Place = Int where 0 <= it < 3
 
 // All that those deeds can change, as the page shows it.
@@ -193,6 +200,7 @@ fn board_of(tab: BrowserTab) -> List<Text> {
     lesson_of(tab),
     tab.value("Floor friction"),
     tab.value("Lean"),
+    tab.value("Kick strength"),
     "{tab.count(css(".hinge"))} hinged, {tab.count(css(".guided .copy"))} copies",
   ]
 }
@@ -212,6 +220,7 @@ fn expect_own_boards(deeds: [(Place, Deed)]) {
     match deed {
       :press(button) => tab.click(button.label)
       :lean => tab.type("Lean", "300")
+      :strength => tab.type("Kick strength", "{30 + place}")
       :reload => {
         tab.reload()
         expect board_of(tab) == board
@@ -241,7 +250,8 @@ fn expect_own_boards(deeds: [(Place, Deed)]) {
 test "whatever is done in any tab, each keeps its own board, and a new one gets the latest change" {
   set_time_limit(120s)
   var dice = random.new(each(0..6))
-  choices = Button.all.map(it => Deed.press(it)) + [:lean, :reload, :reload, :close, :close]
+  choices =
+    Button.all.map(it => Deed.press(it)) + [:lean, :strength, :reload, :reload, :close, :close]
   expect_own_boards(
     List.filled_by(30, _ => (Place(dice.below(3)), choices[dice.below(choices.size)]))
   )

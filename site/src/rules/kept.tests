@@ -2,7 +2,7 @@ import json
 import vectors { vec2 }
 import ./lessons { scene_of }
 import ./pose { Point, distance_to_segment }
-import ./scene { Sweep }
+import ./scene { Strength, Sweep }
 
 const kick = Kick { frame: 7, strength: 100 }
 
@@ -44,7 +44,8 @@ test "a fall is kept at the lean that it started from, with the chalks and curve
 test "a fall is the same whatever its chalks, its curves and the settings that it doesn't use" {
   plain = Scene { room: Room {}, ladders: [Ladder {}] }
   other = Ladder { chalks: Set.of([3]), sweep: Sweep { low: 0, high: 9 }, bend: 80, can_mass: 30 }
-  expect Causes(plain, [kick]) == Causes(Scene { ..plain, ladders: [other] }, [kick])
+  expect Causes(plain, [kick])
+    == Causes(Scene { ..plain, ladders: [other], kick_strength: 5 }, [kick])
 }
 
 test "any other difference makes another fall" {
@@ -103,9 +104,11 @@ test "a kept fall that has been saved and read back replays as the very same fal
   scene: Scene,
   is_kicked: Bool,
   frame: u8?,
+  strength: Strength,
 ) {
   set_time_limit(120s)
   var board = fallen(scene, is_kicked)
+  board.set_kick_strength(strength)
   if frame is some(at) { board.kick_again(at) }
   fall = board.fall else panic("there's a fall")
   saved = json.decode<Kept>(json.encode(keep(board)))
