@@ -35,6 +35,7 @@ test "the help lists the keys, and they do nothing while it's open" {
   tab = open_sample()
   tab.click("Help")
   expect tab.is_visible("Step forward") and tab.is_visible("Keep a fall")
+  expect tab.is_visible("Choose the kick's strength")
   tab.press("k")
   tab.click("Close")
   expect not tab.is_visible("Step forward") and tab.is_disabled("Time")

@@ -47,7 +47,11 @@ pub view Help() {
     </p>
     <p>
       <b>"Kick it or let it go,"</b>
-      " and it obeys gravity and friction instead. Now the chalks draw solid lines. A kick shoves the foot for a quarter of a second, with up to the ladder's own weight."
+      " and it obeys gravity and friction instead. Now the chalks draw solid lines."
+    </p>
+    <p>
+      <b>"Choose the kick's strength"</b>
+      " with the slider under Kick. A kick shoves each foot for a quarter of a second, with up to that share of its own ladder's weight, paint included. A gentle one may move nothing. The slider only sets the next kick, so you can kick gently, wind to another moment, and kick harder."
     </p>
     <p>
       <b>"Tap a rung"</b>
