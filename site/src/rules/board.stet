@@ -74,6 +74,11 @@ pub fn Board.let_go(edit self, is_kicked: Bool) {
     it.film.opening_kick() == if is_kicked { some(@scene.kick_strength) } else { none }
   }
 
+  // It never shoves with any other.
+  claim if is_kicked and @fall is some(fall) {
+    every it in fall.flights { it.film.shoves_with(@scene.kick_strength, 0) }
+  }
+
   @fall = Frozen.of(Fall(@scene, if is_kicked { @scene.kick_strength } else { none }))
 }
 
@@ -85,7 +90,14 @@ pub fn Board.kick_again(edit self, frame: Size) {
     }
   }
 
-  if @fall is some(fall) { @fall = Frozen.of(fall.kicked_at(frame, @scene.kick_strength)) }
+  // From then on, no ladder is shoved with any strength but the one that's set.
+  claim if @fall is some(after) {
+    every it in after.flights { it.film.shoves_with(@scene.kick_strength, frame) }
+  }
+
+  if @fall is some(fall) {
+    @fall = Frozen.of(fall.kicked_at(frame, @scene.kick_strength))
+  }
 }
 
 // Lets the ladders go, and gives them these kicks.

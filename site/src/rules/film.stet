@@ -52,6 +52,7 @@ fn wall_push(motion: Motion) -> F64 { motion.touch(:top, :wall)?.reaction.push e
 
 fn Frame.next(self, kick: Strength?) -> Frame {
   claim result.goes_with(@motion) and result.kick == kick
+  claim result.motion.boot_strength == (kick else @motion.boot_strength)
 
   // A frame that ends in a jolt has one, and so does one with a knock in any of its steps.
   claim if result.motion.is_jolted or not result.knocks.is_empty() { result.has_jolt }
@@ -85,6 +86,11 @@ pub spec fn Film.is_of(self, ladder: Ladder, room: Room) -> Bool {
 
 pub spec fn Film.opening_kick(self) -> Strength? { @frames.get(1)?.kick }
 
+// Whether the boot has this strength, and no other, in every frame after this one.
+pub spec fn Film.shoves_with(self, strength: Strength, after: Size) -> Bool {
+  every i in after + 1..@frames.size { @frames[i].motion.boot_strength == strength }
+}
+
 // Whether it keeps all of the other film up to this frame, and is kicked this hard in the next.
 pub spec fn Film.adds_kick_to(self, other: Film, frame: Size, strength: Strength) -> Bool {
   @frames.size > frame + 1 and @frames[frame + 1].kick == strength and every i in 0..=frame {
@@ -94,6 +100,7 @@ pub spec fn Film.adds_kick_to(self, other: Film, frame: Size, strength: Strength
 
 pub fn Film.new(ladder: Ladder, room: Room, kick: Strength?) -> Film {
   claim result.is_of(ladder, room) and result.opening_kick() == kick
+  claim if kick is some(strength) { result.shoves_with(strength, 0) }
 
   Film { frames: recorded([Frame.first(ladder, room)], kick) }
 }
@@ -101,6 +108,7 @@ pub fn Film.new(ladder: Ladder, room: Room, kick: Strength?) -> Film {
 // The same run as far as this frame, and then another kick.
 pub fn Film.kicked_at(self, frame: Size, strength: Strength) -> Film {
   claim result.frames.size > frame + 1 and result.frames[frame + 1].kick == strength
+  claim result.shoves_with(strength, frame)
   claim every i in 0..=frame {
     identical(result.frames[i], @frames[min(i, @frames.size - 1)])
   }
@@ -136,6 +144,9 @@ fn recorded(take frames: List<Frame>, kick: Strength?, most: Int = longest_frame
   claim result.size > old frames.size and result[old frames.size].kick == kick
   claim every i, frame in old frames { identical(result[i], frame) }
   claim every frame in result { frame.goes_with(result[0].motion) }
+  claim if kick is some(strength) {
+    every i in old frames.size..result.size { result[i].motion.boot_strength == strength }
+  }
 
   var still_for = 0
   for i in 0..most {

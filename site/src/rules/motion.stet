@@ -160,6 +160,7 @@ pub fn Motion.is_being_kicked(self) -> Bool { @boot_steps_left > 0 }
 
 pub fn Motion.step(edit self) {
   claim identical(@body, old @body) and @room == old @room and @side == old @side
+  claim @boot_strength == old @boot_strength
   claim @is_jolted or every touch in @touches { not (touch.knock > 0.0) }
 
   var touches = @approaches()
@@ -215,7 +216,25 @@ fn Motion.boot_load(self) -> Coordinates {
   gauge = @body.lever(:foot, @place, @velocity).along(Face.floor.along)
   speed_per_newton = gauge.dot(@body.acceleration(@place, gauge)) * step_seconds
   to_keep_up = (boot_speed - gauge.dot(@velocity)) / speed_per_newton
-  gauge * to_keep_up.clamp(0.0, @body.weight() * (F64(@boot_strength) / 100.0))
+  gauge * shove(to_keep_up, @body.weight(), @boot_strength)
+}
+
+// The boot's force, in newtons.
+fn shove(to_keep_up: F64, weight: F64, strength: Strength) -> F64 {
+  spec is_real = 1.0 <= weight <= 1e4
+  spec share = weight * F64(strength) / 100.0
+
+  // It never pulls, and never shoves with more than its share of the weight, to within rounding.
+  claim if is_real { not (result < 0.0) and not (result > share + 1e-9) }
+
+  // It only eases off to keep up with the foot.
+  claim if is_real and to_keep_up >= weight { result >= share - 1e-9 }
+  claim if is_real and 0.0 <= to_keep_up <= share - 1e-9 { result == to_keep_up }
+
+  // At full strength, the limit is exactly the weight.
+  claim if is_real and strength == 100 and to_keep_up >= 0.0 { result == min(to_keep_up, weight) }
+
+  to_keep_up.clamp(0.0, weight * (F64(strength) / 100.0))
 }
 
 // With strong friction, a bounce at a fixed share of the speed can add energy, which is known as

@@ -69,13 +69,13 @@ fn longest_lines(tale: [(Size, Beat)]) -> Text {
 
 table sentence(event: Event) -> Text {
   :kicked(strength) => kick_sentence(strength)
-  :slipped         => "The foot slips."
-  :parted(parting) => "It leaves the wall {words.meters(parting.height)} up, at {words.percent(parting.share)} of its starting height."
-  :returned        => "It falls back on the wall."
-  :landed(speed)   => "It hits the floor at {words.speed(speed)}."
-  :stood           => "It stays put."
-  :stopped         => "It comes to rest."
-  :cut_off         => "It's still moving when the recording ends."
+  :slipped          => "The foot slips."
+  :parted(parting)  => "It leaves the wall {words.meters(parting.height)} up, at {words.percent(parting.share)} of its starting height."
+  :returned         => "It falls back on the wall."
+  :landed(speed)    => "It hits the floor at {words.speed(speed)}."
+  :stood            => "It stays put."
+  :stopped          => "It comes to rest."
+  :cut_off          => "It's still moving when the recording ends."
 }
 
 fn kick_sentence(strength: Strength) -> Text {
