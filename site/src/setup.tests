@@ -14,7 +14,7 @@ test "the panel builds the ladder that it describes" {
     and is_at(rail(tab)[1], 6.5, 1.5)
     and is_at(rail(tab)[2], 8.0, 1.5)
   expect tab.texts(css(".slider .number"))
-    == ["45.0°", "3.00 m", "90°", "10 kg", "0.00", "0.20", "0.00"]
+    == ["100%", "45.0°", "3.00 m", "90°", "10 kg", "0.00", "0.20", "0.00"]
 }
 
 test "a chalk that's added after a fall shows where its rung went, once" {
