@@ -42,3 +42,53 @@ Each of these may be meant, and each was seen on the page.
 - On a native build of the rules: 300,000 generated falls, with up to three kicks of any strength. None stumped the solver, sank into a surface, moved after "It stays put.", or rested on forces that didn't balance. One in five was replayed, and matched in every frame.
 - In 30,000 more scenes, no ladder stood on a smoother floor than one that it fell on, or withstood a harder kick than one that moved it.
 - Not tried: the sound, Duplicate Tab, and other browsers.
+
+## 2027-01-09, a second look, of 2ff9834
+This looked where the review above didn't. It found three more bugs, and each was seen on the page in Chromium. The program wasn't changed, so bugs 1 and 2 are still open.
+
+### Bug 3. A foot that jams reads 9007 N, on a ladder that weighs 216 N
+**Input.** Open "Two thirds". Hang paint on rung 7, and set the floor to 0.90. Kick, at 100%, and wind to 0.06 s (moment 15).
+
+**Right answer.** No figure for that moment. The sliding foot is stopped almost dead, from 1.5 m/s, within one step, and the ladder is thrown into the air. That's a blow, and as the owner wrote of a landing's 80257 N, rigid ladders can't tell its force. The figure comes from the size of the step. With steps two and four times finer, the first jam comes later, still takes just one step, and gives 38623 N and 97783 N.
+
+**What it did.** The card and the arrows give it as a measurement.
+
+| Moment | The floor pushes up | Friction is giving |
+|-|-|-|
+| 14 | 112 N | 100 N |
+| 15 | 9007 N | 8106 N |
+| 16 | "The foot is off the floor." | |
+
+**Another.** With a 40 kg can on rung 6 in its place, moment 21 reads 48661 N and "It holds, on 59% of its grip.", for a ladder of 510 N. It's rare, and the cases that were seen had paint, a kick and a floor of 0.50 or more. In a grid of 79,560 falls, 56 had a lone moment of over eight times the weight, and 39 of those were plain. Some of the 56 come just as the boot stops, and the one of those that was checked is a real force, which a finer step doesn't change.
+
+The foot is already on the floor, so this isn't a jolt as README.md defines one, and its rule that no other moment hides its forces would have to change too. Nor is it the large force that README.md allows for, which lasts several moments.
+
+### Bug 4. The commentary says that a ladder leaves the wall, and it then stands flat against it for seconds
+**Input.** Open "Two thirds". Choose Hinged, hang a 20 kg can on rung 1, and set the lean to 65.0° and the floor to 0.70. Let go, and wind to 3.00 s.
+
+**Right answer.** The latest line is "It falls back on the wall.", since that's where the ladder is. It shouldn't be said to leave again until its top starts to come away.
+
+**What it did.** At 1.18 s it says "It falls back on the wall.", and in the same moment "It leaves the wall 3.12 m up, at 88% of its starting height." The whole upper half then stands against the wall, which pushes the hinge with 188 N. The drawing doesn't move by a millimeter between 1.18 s and 3.50 s. The top is only 2 mm out at 4.17 s, and lands at 7.00 s.
+
+**Another.** It gets into the table too. Hinged at 90.0°, with a rough left wall, a floor of 0.30 and a 40 kg can on rung 4, and kicked at 100%, is kept with "Leaves wall at" 1.23 s. That's the moment at which its top strikes the wall, and it's still within 2 mm at 2.92 s. In 195 of the grid's 39,780 hinged falls, the top stayed within 1 mm of the wall for over half a second after it was said to leave. No plain one did.
+
+### Bug 5. Guide counts as a change though it leaves the board as it was, and that can lose kept falls
+**Input.** Open two tabs, on "First kick". In the first, Kick and Keep. In the second, press Guide and let it finish. Close both, and open a new tab.
+
+**Right answer.** The new tab has fall 1. README.md says that "a press that leaves the board as it was" isn't a change. This lesson's curves are already whole, and the second tab's saved board is the same, to the byte, before and after.
+
+**What it did.** The new tab has no kept falls. With Let go or "First kick" pressed in place of Guide, it has fall 1. This differs from question 2 above, where the older tab really was changed.
+
+### For the owner to decide
+Each of these may be meant, and each was seen on the page.
+
+6. **Should the wall's chart go on after a hinge lands?** It ends at the first landing, which README.md doesn't mention. README.md says that "at rest it agrees with the arrows", and then it often doesn't. Let go a bare hinged ladder at 60.0°, on a floor of 0.20. At rest the wall's arrow says 12 N, while the chart's dot stays on 0, at 0.92 s.
+7. **Should a double click on "Remove this ladder" remove two?** With three ladders it does, and Undo brings back only the second. The first is gone for good. A kept fall's Remove ignores the second click.
+8. **Should a resting ladder be shown wedged against a rough wall?** README.md allows any one set of forces there. Let go a bare hinged ladder with a bend of 10°, at 30.0°, with a left wall of 0.90 and a floor of 0.87. It weighs 118 N, and rests with arrows of 487 N, 450 N, 424 N and 399 N, and "It holds, on 100% of its grip."
+9. **Should holding K down give one kick?** Each repeat of the key is another. In "Two thirds", about half a second of repeats is kept as fourteen kicks, and holding on throws the fall away and starts over each time that the top is clear of the wall.
+
+### What else was tried, and held
+- In Chromium: the ticket's case 5. That a landing starts tones, and none with Sound off. Leaving the page and coming Back, with and without the browser's page cache. Caps Lock, a key while Help is open, and a drag that ends off the board. A table of 18 rows, with a number reused, under Whole star and at 360 px. Dust from two knocks in one moment.
+- Boards that were saved by real builds of the page from before the slider, and from before Keep, open at 100%. The earlier page's kept falls have the same rows, and one with a later kick replayed with the same commentary.
+- On a native build of the rules: 125,000 generated falls that favor the ends of each slider, and the grid above. None stumped the solver. For every ladder that was let go, the forecast and the floor that it's said to need agreed with whether it stayed put.
+- Not tried: how it sounds, Duplicate Tab, and other browsers.
