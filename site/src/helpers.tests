@@ -114,3 +114,18 @@ pub fn ticks(tab: BrowserTab) -> List<Bool> {
 pub fn lesson_of(tab: BrowserTab) -> Text {
   tab.texts(css(".lessons [aria-pressed=true]")).join(", ")
 }
+
+pub fn kick_at(tab: BrowserTab, strength: Int) {
+  tab.type("Kick strength", "{strength}")
+  tab.click("Kick")
+}
+
+pub fn last_moment(tab: BrowserTab) -> Text {
+  tab.attribute(css(".timeline input"), "max") else panic("it has an end")
+}
+
+// Winds to the end of the fall, and reads the commentary.
+pub fn whole_tale(tab: BrowserTab) -> List<Text> {
+  tab.type("Time", last_moment(tab))
+  tab.texts(css(".notes li"))
+}

@@ -1,8 +1,8 @@
 // The Kick strength slider.
 import test_tabs { BrowserTab, css, open_blank_tab, open_tab, wait }
 import ./helpers {
-  card, click_each, kept_figures, kept_rows, kept_traces, labels, open_lesson, open_scene, rail,
-  refusal, trace_of,
+  card, click_each, kept_figures, kept_rows, kept_traces, kick_at, labels, last_moment, open_lesson, open_scene, rail,
+  refusal, trace_of, whole_tale,
 }
 import ./rules/scene { Ladder, Room }
 
@@ -12,26 +12,11 @@ const test_ladder = Ladder { lean: 700 }
 
 fn open_test_ladder() -> BrowserTab { open_scene(Room { floor: 40 }, [test_ladder]) }
 
-fn kick_at(tab: BrowserTab, strength: Int) {
-  tab.type("Kick strength", "{strength}")
-  tab.click("Kick")
-}
-
 // What the slider is at, which its label has to agree with.
 fn strength_of(tab: BrowserTab) -> Text {
   shown = "{tab.value("Kick strength")}%"
   expect tab.texts(css(".strength .number")) == [shown]
   shown
-}
-
-fn last_moment(tab: BrowserTab) -> Text {
-  tab.attribute(css(".timeline input"), "max") else panic("it has an end")
-}
-
-// Winds to the end of the fall, and reads the commentary.
-fn whole_tale(tab: BrowserTab) -> List<Text> {
-  tab.type("Time", last_moment(tab))
-  tab.texts(css(".notes li"))
 }
 
 test "the slider starts at today's kick, and the K key heeds it even while it has the focus" {
