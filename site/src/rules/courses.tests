@@ -84,6 +84,13 @@ test "any plain ladder that's let go follows the model, until it lands" (
   expect greatest_gap(drawn, model.course(ladder, room, none, end, 4800), end) < 0.01
 }
 
+test "a top-heavy one that could either stand or slide stays put under a kick, as the model's does" {
+  ladder = Ladder { lean: 600, cans: Set.of([10]), can_mass: 40 }
+  (room, kick) = (Room { left_wall: each(0, 30), floor: 90 }, Strength(each(26, 38)))
+  drawn = course_of(Film(ladder, room, kick))
+  expect greatest_gap(drawn, model.course(ladder, room, kick, 120, 4800), 120) < 1e-6
+}
+
 // How far a kicked ladder ever gets from the model's, from the kick until it's at rest.
 fn gap_to_the_end(ladder: Ladder, floor: Roughness) -> F64 {
   room = Room { left_wall: 10, floor, right_wall: 30 }

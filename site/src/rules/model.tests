@@ -209,10 +209,27 @@ fn Model.attempt(self, guess: Guess, contacts: [Contact], is_kicked: Bool) -> Sp
   if is_boot_right { speeds } else { none }
 }
 
-// The last step's guess nearly always works. Otherwise this tries them all, with holding first.
+fn is_at_rest(speeds: Spread) -> Bool { dot(speeds, speeds) < 1e-12 }
+
+// A ladder at rest stays put if its surfaces can hold it.
 fn Model.find_speeds(edit self, contacts: [Contact], is_kicked: Bool) -> Spread {
+  if is_at_rest(@speeds) and @search(contacts, is_kicked, is_at_rest) is some(speeds) {
+    return speeds
+  }
+
+  @search(contacts, is_kicked, _ => true) else panic("the model has no answer")
+}
+
+// The last step's guess nearly always works. Otherwise this tries them all, with holding first.
+fn Model.search(
+  edit self,
+  contacts: [Contact],
+  is_kicked: Bool,
+  will_do: fn(Spread) -> Bool,
+) -> Spread? {
   if @last_guess.doings.size == contacts.size
-      and @attempt(@last_guess, contacts, is_kicked) is some(speeds) {
+      and @attempt(@last_guess, contacts, is_kicked) is some(speeds)
+      and will_do(speeds) {
     return speeds
   }
 
@@ -225,12 +242,13 @@ fn Model.find_speeds(edit self, contacts: [Contact], is_kicked: Bool) -> Spread 
       }
 
       speeds = @attempt(guess, contacts, is_kicked) else continue
+      if not will_do(speeds) { continue }
       @last_guess = guess
       return speeds
     }
   }
 
-  panic("the model has no answer")
+  none
 }
 
 // Elimination, and then substitution from the last row up.
