@@ -61,7 +61,7 @@ fn balance(count: Size, contact: Size, push: F64, sideways: F64) -> List<F64> {
 }
 
 // Gauss and Jordan's elimination.
-fn eliminate(take rows: List<List<F64>>) -> List<F64>? {
+pub fn eliminate(take rows: List<List<F64>>) -> List<F64>? {
   count = rows.size
   for column in 0..count {
     for row in column + 1..count {

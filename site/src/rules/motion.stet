@@ -255,7 +255,15 @@ fn Motion.answer(
     every it in constraints { obeys_friction(it.reaction, it.along.excess(velocity)) }
   }
 
-  velocity = try solver.solve(edit constraints, free, edit searches, was_still: @is_still())
+  // The strain of a kick that moved nothing can outlast the boot.
+  is_kicked = @is_being_kicked() or @rested_on is not none
+  velocity = try solver.solve(
+    edit constraints,
+    free,
+    edit searches,
+    was_still: @is_still(),
+    is_kicked: is_kicked,
+  )
   if not has_knock or @body.energy(@place, velocity) <= @body.energy(@place, free) {
     return velocity
   }

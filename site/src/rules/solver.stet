@@ -3,6 +3,7 @@
 import ./body { Coordinates }
 import ./contact { Demand, Force, Reaction, is_full_friction, respond }
 import ./modes
+import ./props
 
 // A round that changes less than this is the last. Forces get more room than speeds do, because two
 // contacts that are nearly in line can go on trading force for ever without moving anything.
@@ -52,7 +53,9 @@ pub fn Axis.excess(self, velocity: Coordinates) -> F64 { @gauge.dot(velocity) - 
 
 pub data Constraint { outward: Axis, along: Axis, reaction: Reaction }
 
-fn Constraint.effect(self, force: Force) -> Coordinates {
+pub fn Constraint.is_touching(self) -> Bool { @outward.target > -creep }
+
+pub fn Constraint.effect(self, force: Force) -> Coordinates {
   @outward.effect * force.push + @along.effect * force.sideways
 }
 
@@ -144,6 +147,7 @@ pub fn solve(
   free: Coordinates,
   edit searches: Searches,
   was_still: Bool = false,
+  is_kicked: Bool = false,
 ) -> Coordinates? {
   claim are_same_contacts(constraints, old constraints)
   claim if result is some(velocity) { identical(velocity, velocity_under(constraints, free)) }
@@ -161,8 +165,13 @@ pub fn solve(
   }
 
   // With friction, both falling and standing can be lawful. What's at rest then stays at rest.
-  starts_to_move = was_still and not is_still(velocity_under(constraints, free))
-  if starts_to_move and standing(constraints, free) is some(held) { constraints = held }
+  if was_still and not is_still(velocity_under(constraints, free)) {
+    if standing(constraints, free) is some(held) {
+      constraints = held
+    } else if is_kicked and propped(constraints, free) is some(held) {
+      constraints = held
+    }
+  }
 
   velocity = velocity_under(constraints, free)
   if constraints.all(it => it.agrees_with(velocity, creep)) { velocity } else { none }
@@ -221,9 +230,25 @@ fn search(
 fn standing(constraints: [Constraint], free: Coordinates) -> List<Constraint>? {
   claim if result is some(found) { are_same_contacts(found, constraints) }
 
-  guess = modes.guess_holding(constraints.map(it => it.outward.target > -creep))
+  guess = modes.guess_holding(constraints.map(it => it.is_touching()))
   held = try try_guess(guess, constraints, free)
   if is_still(velocity_under(held, free)) { held } else { none }
+}
+
+// Any lawful answer that keeps the body still, even where statics allows many. Only a kick calls
+// for it. A ladder that's left alone and gets this far is falling, or has nanometers left to
+// settle.
+fn propped(constraints: [Constraint], free: Coordinates) -> List<Constraint>? {
+  claim if result is some(found) { are_same_contacts(found, constraints) }
+
+  for choice in props.choices(constraints) {
+    forces = props.forces_for(choice, constraints, free) else continue
+    held = with_forces(constraints, forces, free)
+    velocity = velocity_under(held, free)
+    if is_still(velocity) and held.all(it => it.agrees_with(velocity, creep)) { return held }
+  }
+
+  none
 }
 
 fn try_guess(guess: Int, constraints: [Constraint], free: Coordinates) -> List<Constraint>? {
