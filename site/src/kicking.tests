@@ -1,8 +1,8 @@
 // The Kick strength slider.
 import test_tabs { BrowserTab, css, open_blank_tab, open_tab, wait }
 import ./helpers {
-  card, click_each, kept_figures, kept_rows, kept_traces, kick_at, labels, last_moment, open_lesson, open_scene, rail,
-  refusal, trace_of, whole_tale,
+  card, click_each, kept_figures, kept_rows, kept_traces, kick_at, labels, last_moment, open_lesson,
+  open_scene, rail, refusal, trace_of, whole_tale,
 }
 import ./rules/scene { Ladder, Room }
 
@@ -11,6 +11,11 @@ with test_tabs
 const test_ladder = Ladder { lean: 700 }
 
 fn open_test_ladder() -> BrowserTab { open_scene(Room { floor: 40 }, [test_ladder]) }
+
+fn open_bare_and_loaded() -> BrowserTab {
+  loaded = Ladder { ..test_ladder, side: :right, cans: Set.of([5]), can_mass: 40 }
+  open_scene(Room { floor: 40 }, [test_ladder, loaded])
+}
 
 // What the slider is at, which its label has to agree with.
 fn strength_of(tab: BrowserTab) -> Text {
@@ -62,10 +67,10 @@ test "a kick within the floor's spare grip moves nothing, and one percent more s
 }
 
 test "each ladder is shoved with that share of its own loaded weight" {
-  loaded = Ladder { ..test_ladder, side: :right, cans: Set.of([5]), can_mass: 40 }
-  tab = open_scene(Room { floor: 40 }, [test_ladder, loaded])
+  tab = open_bare_and_loaded()
   kick_at(tab, 21)
-  expect whole_tale(tab) == ["0.00 s A: It stays put.", "0.00 s B: It stays put."]
+  expect whole_tale(tab)
+    == ["0.00 s A kick, at 21% strength!", "0.00 s A: It stays put.", "0.00 s B: It stays put."]
 
   tab.click("Stand up")
   kick_at(tab, 22)
@@ -79,6 +84,30 @@ test "each ladder is shoved with that share of its own loaded weight" {
   kick_at(tab, 60)
   expect whole_tale(tab).filter(it => it.contains("hits the floor")).map(it => it.first_bytes(9))
     == ["1.14 s B:", "1.24 s A:"]
+}
+
+test "with two ladders, a kick is told once, and one that stays up gets all of its lines" {
+  tab = open_bare_and_loaded()
+  kick_at(tab, 22)
+  expect whole_tale(tab) == [
+    "0.00 s A kick, at 22% strength!",
+    "0.00 s A: The foot slips.",
+    "0.00 s B: The foot slips.",
+    "0.25 s A: It comes to rest.",
+    "0.25 s B: It comes to rest.",
+  ]
+
+  tab.click("Stand up")
+  kick_at(tab, 45)
+  told = whole_tale(tab)
+  expect told.size == 5
+  expect told[..3] == [
+    "0.00 s A kick, at 45% strength!",
+    "0.00 s A: The foot slips.",
+    "0.78 s A: It comes to rest.",
+  ]
+  expect told[3].starts_with("1.30 s B: It leaves the wall")
+  expect told[4].starts_with("1.53 s B: It hits the floor")
 }
 
 test "moving the slider leaves the fall as it is, and sets only the next kick" {
