@@ -1,6 +1,7 @@
 // The running commentary, which is written in the empty part of the board.
 import ../rules/scene { Ladder, Room, Strength, full_strength }
-import ../rules/story { Beat, Event }
+import ../rules/story { Event }
+import ../rules/tale { Line }
 import ../state/display
 import ../state/session
 import ./words
@@ -10,7 +11,7 @@ const most_lines = 7
 
 pub view Notes() {
   live is_crowded = session.ladders.size > 1
-  live tale = whole_tale(@is_crowded)
+  live lines = session.board.fall.map(fall => tale.lines(fall)) else []
 
   <div
     class="notes"
@@ -19,14 +20,14 @@ pub view Notes() {
     class.on-right={session.ladders.all(it => it.side == :left)}
   >
     if session.is_free {
-      <div class="told" data-longest={longest_lines(@tale)}>
+      <div class="told" data-longest={longest_lines(@lines)}>
         <ol aria-live="polite">
-          for (index, beat) in told_so_far(@tale)
-              key "{index} {beat.frame} {sentence(beat.event)}" {
+          for Line { ladder, beat } in told_so_far(@lines)
+              key "{ladder else 0} {beat.frame} {sentence(beat.event)}" {
             <li class.parting={beat.event is :parted(_)}>
               <span class="when">{words.time(beat.frame)}</span>
               <span>
-                if @is_crowded { <Name index={index}/> } {sentence(beat.event)}
+                if @is_crowded and ladder is some(index) { <Name index={index}/> } {sentence(beat.event)}
               </span>
             </li>
           }
@@ -42,29 +43,15 @@ view Name(index: Size) {
   <b class="ladder-{index}">"{words.letter(index)}: "</b>
 }
 
-// With several ladders, only the beats that are worth comparing are told.
-fn whole_tale(is_crowded: Bool) -> List<(Size, Beat)> {
-  fall = session.board.fall else return []
-  var told = List<(Size, Beat)>()
-  for index, flight in fall.flights {
-    for beat in flight.beats {
-      is_minor = beat.event is :kicked(_) | :slipped | :returned | :stopped | :cut_off
-      if not (is_crowded and is_minor) { told.push((index, beat)) }
-    }
-  }
-
-  told.sorted_by(it => it.1.frame)
-}
-
-fn told_so_far(tale: [(Size, Beat)]) -> List<(Size, Beat)> {
-  told = tale.filter(it => it.1.frame <= session.frame)
+fn told_so_far(lines: [Line]) -> List<Line> {
+  told = lines.filter(it => it.beat.frame <= session.frame)
   told[max(0, told.size - most_lines)..]
 }
 
 // No moment of the fall needs more room than these would.
-fn longest_lines(tale: [(Size, Beat)]) -> Text {
-  lines = tale.map(it => sentence(it.1.event)).sorted_by(line => -line.size)
-  lines[..min(lines.size, most_lines)].join("\n")
+fn longest_lines(lines: [Line]) -> Text {
+  longest = lines.map(it => sentence(it.beat.event)).sorted_by(line => -line.size)
+  longest[..min(longest.size, most_lines)].join("\n")
 }
 
 table sentence(event: Event) -> Text {
