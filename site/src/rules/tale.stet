@@ -1,6 +1,6 @@
 // Which of a fall's beats the commentary tells, and in what order.
 import ./fall { Fall, Flight }
-import ./story { Beat }
+import ./story { Beat, Event }
 
 // `ladder` is the one that it's about. A kick goes to them all, and so has none.
 pub data Line { ladder: Size?, beat: Beat }
@@ -43,14 +43,34 @@ pub fn lines(fall: Fall) -> List<Line> {
         and (first.event is :kicked(_) or second.event is not :kicked(_)))
   }
 
-  var told = List<Line>()
+  kicks = fall.flights[0].beats.filter(it => it.event is :kicked(_))
+  var told = kicks.map(beat => Line { ladder: none, beat })
   for index, flight in fall.flights {
-    for beat in flight.beats {
-      is_minor = beat.event is :kicked(_) | :slipped | :returned | :stopped | :cut_off
-      ladder = if beat.event is :kicked(_) { none } else { some(index) }
-      if not (fall.flights.size > 1 and is_minor) { told.push(Line { ladder, beat }) }
+    invariant every line in told {
+      if line.ladder is some(whose) {
+        whose < index and is_wanted(line.beat, fall.flights[whose], fall)
+      }
     }
+
+    invariant every earlier in 0..index {
+      every beat in fall.flights[earlier].beats {
+        if beat.event is not :kicked(_) and is_wanted(beat, fall.flights[earlier], fall) {
+          tells(told, earlier, beat)
+        }
+      }
+    }
+
+    is_brief = fall.flights.size > 1 and flight.beats.any(it => it.event is :landed(_))
+    own = flight.beats.filter(it => is_told(it.event, is_brief))
+    told.append(own.map(beat => Line { ladder: index, beat }))
   }
 
-  told.sorted_by(it => it.beat.frame)
+  told.sorted_by(it => (it.beat.frame, it.beat.event is not :kicked(_)))
+}
+
+// Among several ladders, one that lands only gets the lines that are worth comparing.
+table is_told(event: Event, is_brief: Bool) -> Bool {
+  :kicked(_)                         | _ => false
+  :parted(_) or :landed(_) or :stood | _ => true
+  _                                  | _ => not is_brief
 }
