@@ -2,7 +2,7 @@
 import test_tabs { css, wait }
 import ./helpers {
   click_each, is_at, keep_from, kept_rows, kept_traces, open_lesson, open_scene, points, ticks,
-  trace_of,
+  refusal, trace_of, whole_tale,
 }
 import ./rules/scene { Ladder, Room }
 
@@ -96,4 +96,18 @@ test "eighteen numbers at one height are all on the board, and none covers anoth
       expect not tags[..i].any(it => it.overlaps(tag))
     }
   }
+}
+
+test "taking a can off and putting it back gives the same fall" {
+  tab = open_lesson("Two thirds")
+  tab.click("Hinged")
+  tab.type("Lean", "800")
+  tab.type("Floor friction", "80")
+  click_each(tab, ["Paint on rung 4", "Paint on rung 5", "Kick"])
+  (told, path) = (whole_tale(tab), trace_of(tab, "free", 10))
+  expect told.has("4.76 s It hits the floor at 6.0 m/s.")
+
+  click_each(tab, ["Keep", "Paint on rung 4", "Paint on rung 4", "Kick"])
+  expect whole_tale(tab) == told and trace_of(tab, "free", 10) == path
+  expect refusal(tab) == "This is already kept as fall 1."
 }
