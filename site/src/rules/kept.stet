@@ -2,8 +2,9 @@
 // it, this holds all that's drawn or said of it.
 import json { Json }
 import ./board { Board }
+import ./body { Body }
 import ./fall { Fall, Flight }
-import ./film { Kick }
+import ./film { Frame, Kick }
 import ./lessons { Lesson }
 import ./scene { Ladder, Room, Rung, Scene, full_strength, top_rung }
 import ./sketch
@@ -43,6 +44,21 @@ pub proof fn causes_tell_falls_apart(a: Scene, b: Scene, a_kicks: List<Kick>, b_
       and a_kicks == b_kicks
       and a.ladders.size == b.ladders.size
       and every i, ladder in a.ladders { fall_alike(ladder, b.ladders[i]) })
+}
+
+// Falls that count as the same start alike, to the last bit. The rest of a film comes only from its
+// first frame and its kicks.
+pub proof fn same_falls_start_alike(a: Scene, b: Scene, kicks: List<Kick>, index: Size) {
+  require Causes(a, kicks) == Causes(b, kicks), index < a.ladders.size
+  claim if Frame.first(a.ladders[index], a.room) returns first {
+    if Frame.first(b.ladders[index], b.room) returns second { identical(first, second) }
+  }
+
+  causes_tell_falls_apart(a, b, kicks, kicks)
+  (x, y) = (a.ladders[index], b.ladders[index])
+  prove fall_alike(x, y)
+  prove identical(Body(x), Body(y))
+  prove identical(Body(x).held_place(x), Body(y).held_place(y))
 }
 
 spec fn fall_alike(a: Ladder, b: Ladder) -> Bool {

@@ -1,5 +1,6 @@
 import json
 import vectors { vec2 }
+import ./film { Film }
 import ./lessons { scene_of }
 import ./pose { Point, distance_to_segment }
 import ./scene { Strength, Sweep }
@@ -46,6 +47,16 @@ test "a fall is the same whatever its chalks, its curves and the settings that i
   other = Ladder { chalks: Set.of([3]), sweep: Sweep { low: 0, high: 9 }, bend: 80, can_mass: 30 }
   expect Causes(plain, [kick])
     == Causes(Scene { ..plain, ladders: [other], kick_strength: 5 }, [kick])
+}
+
+test "cans that are hung in any order fall as they do when they're hung from the foot upward" (
+  ladder: Ladder,
+  room: Room,
+  strength: Strength,
+) {
+  set_time_limit(120s)
+  upward = Ladder { ..ladder, cans: Set.of(ladder.cans.keys().sorted()) }
+  expect Film(ladder, room, strength) == Film(upward, room, strength)
 }
 
 test "any other difference makes another fall" {
