@@ -44,8 +44,12 @@ pub fn Body.new(ladder: Ladder) -> Body {
   length = ladder.meters()
   twelfth = length * kilograms_per_meter / 12.0
   var lumps = rail_lumps.map(((share, parts)) => (reach(length, share), parts * twelfth))
-  for rung in ladder.cans {
-    lumps.push((reach(length, share_at(rung)), F64(ladder.can_mass)))
+
+  // Sums round differently in another order, and a fall can magnify that.
+  for rung in 0..=top_rung {
+    if ladder.cans.has(rung) {
+      lumps.push((reach(length, share_at(rung)), F64(ladder.can_mass)))
+    }
   }
 
   mass = lumps.sum(lump => lump.1)

@@ -39,8 +39,8 @@ fn fingerprint(count: Int) -> u64 {
 test "at 100%, falls are exactly what they were before a kick had a strength" {
   set_time_limit(120s)
 
-  // This was taken from the last version that had only one kind of kick.
-  expect fingerprint(300) == 910964088697894392
+  // This was taken from an earlier version, with each ladder's cans hung from the foot upward.
+  expect fingerprint(300) == 296776460285431858
 }
 
 test "a foot moves just when the boot and the wall together ask too much of the floor" (
