@@ -1,5 +1,5 @@
 // When Guide is a change, which a new tab would get in place of another tab's kept falls.
-import test_tabs { BrowserTab, css, open_tab, wait }
+import test_tabs { BrowserTab, becomes_true, css, open_tab, wait }
 import ./helpers { click_each, kept_rows, open_lesson }
 
 with test_tabs
@@ -73,4 +73,26 @@ test "a fall that's kept while another tab's Guide waits in the background outla
   }
 
   expect kept_rows(close_and_open([first, second])).size == 1
+}
+
+fn own_board(tab: BrowserTab) -> Text? { tab.stored(:session, "tab-board") }
+
+// Each press is left to finish, after another tab has made the latest change.
+test "any press is passed on to new tabs just if it ends with the board changed" {
+  set_time_limit(120s)
+  lesson = each("First kick", "Paint race")
+  (tab, other) = (open_lesson(lesson), open_lesson("The arch"))
+  tab.set_frame_rate(10)
+  buttons = [
+    "Guide", "Kick", "Slow", "Stand up", "Let go", "Guide", "Plain", "Left", "Left wall icy",
+    "Ladder A", "Paint", "Whole star", "Sound", "Hinged", "Wipe", "Wipe", lesson,
+  ]
+  for i, button in buttons {
+    other.type("Kick strength", "{10 + i}")
+    before = own_board(tab)
+    tab.click(button)
+    expect becomes_true(8s, () => tab.is_enabled("Guide"))
+    latest = if own_board(tab) == before { other } else { tab }
+    expect tab.stored(:local, "board") == own_board(latest)
+  }
 }
