@@ -11,9 +11,10 @@ import ./session
 pub var lesson = saves.opening().lesson
 
 task save {
-  restart on @lesson, session.board.scene, keeping.shelf
+  restart on @lesson, session.board.scene, session.settled_scene, keeping.shelf
 
-  saves.write(Saved { lesson: @lesson, scene: session.board.scene, shelf: keeping.shelf })
+  now = Saved { lesson: @lesson, scene: session.board.scene, shelf: keeping.shelf }
+  saves.write(now, Saved { ..now, scene: session.settled_scene })
 }
 
 task suit_lesson {

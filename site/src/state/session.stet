@@ -2,7 +2,7 @@
 import ../rules/board { Board }
 import ../rules/diagram { Diagram }
 import ../rules/film { Frame, Kick, frames_per_second }
-import ../rules/scene { Lean, Scene, Strength, upright }
+import ../rules/scene { Ladder, Lean, Scene, Strength, upright }
 import ../rules/sketch { Camera }
 import ./display
 import ./keeping
@@ -63,12 +63,25 @@ pub fn guide(index: Size, lean: Lean) {
   if index < @ladders.size { @board.guide(index, lean) }
 }
 
+// The leans that the latest tour started from, if it had no new curve to draw.
+var retraced_from: List<Lean>? = none
+
+// The scene, less the passing leans of a tour that's going to leave it as it was.
+pub live settled_scene = if tour.running and @retraced_from is some(homes) {
+  at_home = List.filled_by(@ladders.size, i => Ladder { ..@ladders[i], lean: homes[i] })
+  Scene { ..@board.scene, ladders: at_home }
+} else {
+  @board.scene
+}
+
 // Guides every ladder upright, then flat, and then back to where it was.
 pub action tour() {
   skip if running
 
   @stance = :held
   homes = @ladders.map(it => it.lean)
+  has_whole_curves = @ladders.all(it => it.has_swept(0) and it.has_swept(upright))
+  @retraced_from = if has_whole_curves { homes } else { none }
   await glide_to(homes.map(_ => Lean(upright)))
   await glide_to(homes.map(_ => Lean(0)))
   await glide_to(homes)
