@@ -1,6 +1,6 @@
 // What the foot's card and the arrows show as a ladder strikes a wall or the floor.
 import test_tabs { BoundingBox, BrowserTab, css, open_tab, wait }
-import ./helpers { card, labels, open_scene }
+import ./helpers { card, labels, open_lesson, open_scene, points }
 import ./rules/film { Film }
 import ./rules/scene { Ladder, Room }
 
@@ -102,6 +102,34 @@ test "a ladder that's stood up from a jolt shows its forces again" {
   expect_jolt_at(tab, 277, "231 N")
   tab.click("Stand up")
   expect (card(tab), labels(tab)) == held
+}
+
+// The chart's scale, which a screen reader has to be told too.
+fn scale_of(tab: BrowserTab) -> Text {
+  scale = tab.texts(css(".wall text"))[0]
+  expect tab.attribute(css(".wall svg"), "aria-label") == "The wall's push, which peaks at {scale}"
+  scale
+}
+
+test "the wall's chart takes neither a point nor its scale from a jolt" {
+  tab = open_lesson("Two thirds")
+  tab.click("Hinged")
+  tab.type("Lean", "800")
+  tab.type("Floor friction", "70")
+  start(tab, "Kick")
+  expect scale_of(tab) == "52 N"
+  _ = figures_at(tab, 364)
+  before = points(tab, ".pushes")
+  expect_jolt_at(tab, 365, "118 N")
+  expect points(tab, ".pushes") == before
+
+  tab.click("Stand up")
+  tab.type("Lean", "700")
+  tab.type("Floor friction", "80")
+  tab.click("Paint on rung 2")
+  tab.type("Each can", "20")
+  start(tab, "Let go")
+  expect scale_of(tab) == "19 N"
 }
 
 fn places_of_cards(tab: BrowserTab, moment: Int) -> List<BoundingBox> {
