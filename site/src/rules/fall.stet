@@ -6,7 +6,13 @@ import ./scene { Scene, Strength }
 import ./story { Beat }
 
 // `wall_pushes` has the wall's push on the top in each frame, until the ladder lands.
-pub data Flight { film: Film, beats: List<Beat>, wall_pushes: List<F64> }
+pub type Flight {
+  pub readonly film: Film,
+  pub readonly beats: List<Beat>,
+  pub readonly wall_pushes: List<F64?>,
+}
+  // It has no figure for a moment with a jolt, and has one for every other.
+  claim every frame, push in @wall_pushes { (push is none) == @film.at(frame).has_jolt }
 
 fn flight(take film: Film) -> Flight {
   claim identical(result.film, old film)
@@ -45,9 +51,9 @@ pub fn Flight.diagram(self, frame: Size) -> Diagram {
 }
 
 // At rest it's the push that the arrows show, since the simulation's own may be leftover strain.
-fn wall_push(frame: Frame) -> F64 {
+fn wall_push(frame: Frame) -> F64? {
   if not frame.motion.is_still() { return frame.steady_push }
-  Diagram(frame.motion).touch(:top, :wall)?.reaction.push else 0.0
+  some(Diagram(frame.motion).touch(:top, :wall)?.reaction.push else 0.0)
 }
 
 // `scene` is how things stood when the ladders were let go.

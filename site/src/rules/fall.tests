@@ -76,7 +76,7 @@ test "there's a leaner to kick again while any ladder is still on its wall" {
 test "a top that settles back on its wall doesn't flatten the rest of the wall's chart" {
   // The ladder weighs 132 newtons.
   scene = Scene { room: Room { floor: 60 }, ladders: [Ladder { length: 450, lean: 485 }] }
-  peak = Fall(scene, 100).flights[0].wall_pushes.max() else 0.0
+  peak = Fall(scene, 100).flights[0].wall_pushes.filter_map(push => push).max() else 0.0
   expect 30.0 < peak < 132.0
 }
 
@@ -87,7 +87,7 @@ fn expect_fair_chart(ladder: Ladder, room: Room, kick: Strength?) {
   var moving = Motion.released(ladder, room)
   margin = 0.02 * moving.body.weight()
   if kick is some(strength) { moving.kick(strength) }
-  for point in plotted[1..] {
+  for figure in plotted[1..] {
     var pushes = List<F64>()
     for _ in 0..steps_per_second / film.frames_per_second {
       moving.step()
@@ -96,6 +96,9 @@ fn expect_fair_chart(ladder: Ladder, room: Room, kick: Strength?) {
 
     // A frame that ends at rest is held to its arrows instead, in the last test.
     if moving.is_still() { continue }
+
+    // Flight claims that only a jolt has no figure.
+    point = figure else continue
     average = pushes.sum() / F64(pushes.size)
     expect point < 1.25 * average + margin
     if pushes.all(it => it.is_near(average, margin)) { expect point.is_near(average, 2.0 * margin) }
@@ -120,7 +123,7 @@ test "the chart shows no push from the wall on a ladder that has sunk gently fla
   ladder = Ladder { length: 441, lean: 1 }
   scene = Scene { room: Room { left_wall: 90, floor: 58 }, ladders: [ladder] }
   flight = Fall(scene, none).flights[0]
-  expect flight.film.at(9999).pose.top.y < 1e-6 and flight.wall_pushes.last() == 0.0
+  expect flight.film.at(9999).pose.top.y < 1e-6 and flight.wall_pushes.last() == some(some(0.0))
 }
 
 test "the chart of a ladder at rest agrees with its arrows" (
@@ -133,7 +136,8 @@ test "the chart of a ladder at rest agrees with its arrows" (
   // The chart ends at a landing, so only a ladder that stands or starts low is charted at rest.
   ladder = Ladder { ..given, lean: each(given.lean, 0, 1, 10) }
   flight = Fall(Scene { room, ladders: [ladder] }, kick).flights[0]
-  for frame, point in flight.wall_pushes {
+  for frame, figure in flight.wall_pushes {
+    point = figure else continue
     shown = Diagram(flight.film.at(frame).motion)
     if shown.posture != :moving {
       expect point.is_near(shown.touch(:top, :wall)?.reaction.push else 0.0, 0.5)

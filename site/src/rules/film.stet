@@ -28,8 +28,7 @@ pub data Frame {
   has_jolt: Bool = false,
   // How high the top was when its wall last pushed it, if it did. The pose is too coarse for that.
   push_height: F64? = none,
-  // The push that the wall kept up on the top all through the frame. Any jolt, however soft, is
-  // over in a step or two, and its force says more about the step than about the ladder.
+  // The push that the wall kept up on the top all through the frame.
   steady_push: F64,
 }
 

@@ -80,13 +80,13 @@ view WallChart() {
   }
 
   last = @pushes.size - 1
-  peak = @pushes.max() else 0.0
+  peak = @pushes.filter_map(push => push).max() else 0.0
   ceiling = max(peak, 1.0)
-  spots = List.filled_by(
-    min(session.frame, last) + 1,
-    i => vec2(F64(i) / F64(last) * plot_width, -@pushes[i] / ceiling * plot_height),
-  )
-  tip = spots[spots.size - 1]
+
+  // The line runs straight past a jolt, and the dot waits before it.
+  spots = List.filled_by(min(session.frame, last) + 1, i => i).filter_map(i => {
+    vec2(F64(i) / F64(last) * plot_width, -(try @pushes[i]) / ceiling * plot_height)
+  })
 
   <svg
     viewBox="-520 -1000 3600 1230"
@@ -96,7 +96,7 @@ view WallChart() {
     <path class="area" d="{sketch.line(spots)}V0H0Z"/>
     <path class="axes" d="M0 {-plot_height}V0H{plot_width}"/>
     <path class="pushes" d={sketch.line(spots)}/>
-    <circle cx={tip.x} cy={tip.y} r="36"/>
+    if spots.last() is some(tip) { <circle cx={tip.x} cy={tip.y} r="36"/> }
     <text x="-70" y={40.0 - plot_height}>{words.newtons(ceiling)}</text>
     <text x="-70" y="40">"0"</text>
     <text x={plot_width} y="190">{words.time(last)}</text>
