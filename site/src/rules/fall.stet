@@ -52,6 +52,7 @@ pub fn Flight.diagram(self, frame: Size) -> Diagram {
 
 // At rest it's the push that the arrows show, since the simulation's own may be leftover strain.
 fn wall_push(frame: Frame) -> F64? {
+  if frame.has_jolt { return none }
   if not frame.motion.is_still() { return frame.steady_push }
   some(Diagram(frame.motion).touch(:top, :wall)?.reaction.push else 0.0)
 }
