@@ -1,6 +1,6 @@
 // What the foot's card and the arrows show as a ladder strikes a wall or the floor.
 import test_tabs { BoundingBox, BrowserTab, css, open_tab, wait }
-import ./helpers { card, labels, open_lesson, open_scene, points }
+import ./helpers { card, click_each, labels, open_lesson, open_scene, points }
 import ./rules/film { Film }
 import ./rules/scene { Ladder, Room }
 
@@ -102,6 +102,35 @@ test "a ladder that's stood up from a jolt shows its forces again" {
   expect_jolt_at(tab, 277, "231 N")
   tab.click("Stand up")
   expect (card(tab), labels(tab)) == held
+}
+
+test "so is a sliding foot that jams" {
+  tab = open_lesson("Two thirds")
+  tab.click("Paint on rung 7")
+  tab.type("Floor friction", "90")
+  start(tab, "Kick")
+  expect figures_at(tab, 14)[0] == "112 N"
+  expect_jolt_at(tab, 15, "216 N")
+
+  click_each(tab, ["Paint on rung 7", "Paint on rung 6"])
+  tab.type("Each can", "40")
+  start(tab, "Kick")
+  expect_jolt_at(tab, 21, "510 N")
+}
+
+test "a large force that lasts several moments isn't" {
+  ladder = Ladder {
+    length: 297,
+    is_hinged: true,
+    bend: 76,
+    lean: 733,
+    cans: Set.of([8]),
+    can_mass: 40,
+  }
+
+  tab = open_scene(Room { left_wall: 78, floor: 63 }, [ladder])
+  start(tab, "Let go")
+  expect figures_at(tab, 135)[0] == "5809 N" and figures_at(tab, 136)[0] == "7410 N"
 }
 
 // The chart's scale, which a screen reader has to be told too.
