@@ -44,10 +44,8 @@ pub spec fn Frame.goes_with(self, other: Motion) -> Bool {
 pub fn Frame.first(ladder: Ladder, room: Room) -> Frame {
   motion = Motion.released(ladder, room)
   pose = motion.pose()
-  Frame { motion, pose, push_height: pose.top.y, steady_push: wall_push(motion) }
+  Frame { motion, pose, push_height: pose.top.y, steady_push: motion.push(:top, :wall) }
 }
-
-fn wall_push(motion: Motion) -> F64 { motion.touch(:top, :wall)?.reaction.push else 0.0 }
 
 fn Frame.next(self, kick: Strength?) -> Frame {
   claim result.goes_with(@motion) and result.kick == kick
@@ -61,9 +59,9 @@ fn Frame.next(self, kick: Strength?) -> Frame {
   for _ in 0..steps_per_second / frames_per_second {
     next.motion.step()
     next.knocks.append(next.motion.touches.filter(touch => touch.knock > 0.0))
-    if next.motion.is_jolted { next.has_jolt = true }
+    if next.motion.is_jolted or next.motion.is_jammed() { next.has_jolt = true }
     if next.motion.touch(:top, :wall) is some(touch) { next.push_height = touch.point.y }
-    next.steady_push = min(next.steady_push, wall_push(next.motion))
+    next.steady_push = min(next.steady_push, next.motion.push(:top, :wall))
   }
 
   next.pose = next.motion.pose()

@@ -23,6 +23,11 @@ const softest_knock = 0.5
 // One that arrives faster than this still gives the ladder a jolt.
 const softest_jolt = 0.01
 
+// A sliding joint jams if its surface's push more than doubles in one step, to over this many times
+// the ladder's weight, and is under half of that again within `jam_steps` more.
+const softest_jam = 5.0
+const jam_steps = 2
+
 // The forces on a ladder that has just stopped have settled after this many steps.
 const settling_steps = 5
 
@@ -92,6 +97,8 @@ pub type Motion {
   pub readonly touches: List<Touch> = [],
   // Whether one of them met a joint that was coming at it. If so, their forces measure nothing.
   pub readonly is_jolted: Bool = false,
+  // Those whose push leapt as their joint slid, which may turn out to be jams.
+  leaps: List<Touch> = [],
   // The touches that it rested on when it was kicked, for as long as it hasn't moved. A shove can
   // leave its own straining against each other, even once that's over.
   rested_on: List<Touch>? = none,
@@ -150,6 +157,23 @@ pub fn Motion.touch(self, joint: Joint, face: Face) -> Touch? {
   try @touches.first_where(touch => touch.joint == joint and touch.face == face)
 }
 
+pub fn Motion.push(self, joint: Joint, face: Face) -> F64 {
+  @touch(joint, face)?.reaction.push else 0.0
+}
+
+// Whether a joint jammed in the latest step. Only the next steps can tell that from the start of a
+// large force that lasts.
+pub fn Motion.is_jammed(self) -> Bool {
+  if @leaps.is_empty() { return false }
+  var trial = copy self
+  for _ in 0..jam_steps {
+    trial.step()
+    if @leaps.any(it => trial.push(it.joint, it.face) < it.reaction.push / 2.0) { return true }
+  }
+
+  false
+}
+
 // It takes over from any kick that's still shoving.
 pub fn Motion.kick(edit self, strength: Strength) {
   @rested_on = @resting_touches()
@@ -187,6 +211,7 @@ pub fn Motion.step(edit self) {
 
   pushes = touches.filter(touch => touch.reaction.grip != :apart)
   @is_jolted = pushes.any(touch => @is_arriving(touch))
+  @leaps = pushes.filter(touch => @is_leaping(touch))
   @trend = if has_knock { Coordinates {} } else { velocity - @velocity }
   @velocity = velocity
   @searches = searches
@@ -209,6 +234,14 @@ fn Motion.is_arriving(self, touch: Touch) -> Bool {
   }
 
   touch.knock > 0.0 or travel > softest_jolt * step_seconds
+}
+
+// Whether the coming step's push on a joint is such as a jam begins with. A joint that skims its
+// surface is sliding too, though it had no push in the last step.
+fn Motion.is_leaping(self, touch: Touch) -> Bool {
+  touch.reaction.push > softest_jam * @body.weight()
+    and touch.reaction.push > 2.0 * @push(touch.joint, touch.face)
+    and (@touch(touch.joint, touch.face)?.is_sliding() else (not @is_still()))
 }
 
 fn Motion.boot_load(self) -> Coordinates {
