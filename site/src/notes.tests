@@ -1,5 +1,5 @@
 import test_tabs { BrowserTab, css, open_tab, wait }
-import ./helpers { open_scene, points, rail }
+import ./helpers { click_each, kept_figures, open_scene, points, rail, whole_tale }
 import ./rules/scene { Ladder, Room }
 
 with test_tabs
@@ -59,4 +59,30 @@ test "in the paint race, each ladder's landing is told under its own letter" {
   wait(3s)
   expect told(tab).filter(it => it.contains("hits the floor")).map(it => it.first_bytes(2))
     == ["A:", "B:"]
+}
+
+test "a top that stands against its wall isn't said to leave until it comes away" {
+  ladder = Ladder { is_hinged: true, lean: 650, cans: Set.of([1]), can_mass: 20 }
+  tab = open_scene(Room { floor: 70 }, [ladder])
+  tab.click("Let go")
+  tab.type("Time", "720")
+  so_far = tab.texts(css(".notes li"))
+  expect so_far.any(it => it.starts_with("0.72 s It leaves the wall 3.65 m up"))
+  expect so_far.last() == "1.18 s It falls back on the wall."
+  tab.type("Time", "929")
+  expect tab.texts(css(".notes li")) == so_far
+  tab.type("Time", "930")
+  expect tab.texts(css(".notes li"))[so_far.size].starts_with("3.88 s It leaves the wall 3.12 m up")
+  expect whole_tale(tab).any(it => it.starts_with("7.00 s It hits the floor"))
+}
+
+test "the mark and the kept row go with that leaving" {
+  ladder = Ladder { is_hinged: true, lean: 900, cans: Set.of([4]), can_mass: 40 }
+  tab = open_scene(Room { left_wall: 60, floor: 30 }, [ladder])
+  click_each(tab, ["Kick", "Keep"])
+  expect kept_figures(tab)[0].contains(", 2.64 s, 3.89 m, ")
+  tab.type("Time", "600")
+  expect tab.count(css("g.parting")) == 0
+  expect whole_tale(tab).any(it => it.starts_with("2.64 s It leaves the wall 3.89 m up"))
+  expect points(tab, ".parting .pose")[2].y.is_near(3.89, 0.005)
 }
