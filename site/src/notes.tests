@@ -84,5 +84,8 @@ test "the mark and the kept row go with that leaving" {
   tab.type("Time", "600")
   expect tab.count(css("g.parting")) == 0
   expect whole_tale(tab).any(it => it.starts_with("2.64 s It leaves the wall 3.89 m up"))
-  expect points(tab, ".parting .pose")[2].y.is_near(3.89, 0.005)
+
+  // The mark is drawn to the millimeter, with the top just coming away.
+  top = points(tab, ".parting .pose")[2]
+  expect (top.x, top.y) == (0.001, 3.885)
 }

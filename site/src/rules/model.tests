@@ -285,7 +285,8 @@ pub data Course {
   shapes: List<List<Point>> = [],
   // The first time that the hinge or the top strikes the floor.
   landing: Landing? = none,
-  // How high the top was at its wall's last push, before it first got a centimeter clear.
+  // How high the top was at its wall's last push, before it first got a centimeter clear. If it
+  // then stayed within a millimeter for over half a second, how high it was as that stay ended.
   parting: F64? = none,
 }
 
@@ -306,20 +307,22 @@ pub fn course(
   var model = Model(ladder, room, kick else 0, steps_per_second)
   var found = Course { shapes: [model.shape()] }
   top = model.points.size - 1
-  var pushed_at = model.points[top].y
+  var left_at = model.points[top].y, stayed_for: Int? = 0
   for step in 1..=frames * steps_per_second / 240 {
     contacts = model.contacts()
     model.speeds = model.find_speeds(contacts, kick is not none and 4 * step <= steps_per_second)
     for i, Contact { joint, plane, knock, .. } in contacts {
       if model.last_guess.doings[i] == :leaving { continue }
-      if joint == top and plane.normal.x > 0.0 { pushed_at = model.points[top].y }
+      if joint == top and plane.normal.x > 0.0 { (left_at, stayed_for) = (model.points[top].y, 0) }
       if found.landing is none and knock > 0.0 and joint > 0 and plane.normal.y > 0.0 {
         found.landing = Landing { seconds: F64(step) * model.step, speed: knock }
       }
     }
 
     for i in 0..=top { model.points[i] += model.speeds[i] * model.step }
-    if found.parting is none and model.points[top].x > 0.01 { found.parting = pushed_at }
+    stayed_for = if model.points[top].x <= 0.001 { stayed_for.map(it => it + 1) } else { none }
+    if 2 * (stayed_for else 0) > steps_per_second { left_at = model.points[top].y }
+    if found.parting is none and model.points[top].x > 0.01 { found.parting = left_at }
     if step * 240 % steps_per_second == 0 { found.shapes.push(model.shape()) }
   }
 

@@ -66,3 +66,58 @@ test "it agrees on the smoothest floor that's said to hold a ladder, at every le
     expect events(ladder, Room { ..walls, floor }) == [:stood]
   }
 }
+
+// Holds each leaving to what's seen of the top before and after it.
+fn expect_true_leavings(film: Film) {
+  is_near = film.frames.map(it => it.pose.top.x <= 0.001)
+  for Beat { frame, event } in beats(film) {
+    :parted(parting) = event else continue
+    shot = film.at(frame)
+    expect parting.pose == shot.pose and parting.share == parting.height / film.at(0).pose.top.y
+
+    // It never goes on to stand there for over half a second.
+    expect is_near[frame + 1..min(frame + 122, is_near.size)].has(false)
+
+    // It leaves at its wall's last push, or as it ends a longer stay that began with that push.
+    push = film.frames[..frame + 1].find_last_where(it => it.push_height is not none)
+      else panic("it was pushed")
+    if push == frame {
+      expect shot.push_height == parting.height
+    } else {
+      expect frame - push > 120
+        and not is_near[push + 1..frame + 1].has(false)
+        and not is_near[frame + 1]
+      expect parting.height == shot.pose.top.y
+    }
+  }
+}
+
+test "a top that's said to leave its wall comes away within half a second" (
+  ladder: Ladder,
+  room: Room,
+  kick: Strength?,
+) {
+  set_time_limit(120s)
+  expect_true_leavings(Film(ladder, room, kick))
+}
+
+// Few generated ladders end up with their upper half balanced against the wall.
+test "so does that of a steep hinged ladder on a rough floor" {
+  set_time_limit(120s)
+  ladder = Ladder {
+    is_hinged: true,
+    lean: each(650, 800, 900),
+    cans: Set.of([each(1, 4)]),
+    can_mass: each(20, 40),
+  }
+
+  room = Room { left_wall: each(0, 60), floor: each(30, 70) }
+  expect_true_leavings(Film(ladder, room, each(none, some(100))))
+}
+
+test "a top that stays in its corner until it's lying on the floor has no height to part from" {
+  lying = Film(Ladder { length: 414, lean: 96 }, Room { left_wall: 72, floor: 45 }, none)
+    .kicked_at(210, 90)
+  expect lying.at(210).pose.top.length() < 0.001 and lying.at(9999).pose.top.x > 0.01
+  expect not beats(lying).any(it => it.event is :parted(_))
+}
