@@ -1,11 +1,16 @@
 // What's worth telling about a ladder: what it will do if it's let go, and what it did.
-import ./film { Film }
+import ./film { Film, frames_per_second }
 import ./motion { Motion }
 import ./pose { Pose }
 import ./scene { Ladder, Room, Roughness, Strength, roughest }
 
 // A top has parted once it's this many meters from the wall.
 const clear_of_wall = 0.01
+
+// One that's within this many meters is still against it. If it stays so for over `longest_pause`
+// frames after the wall's last push, it hasn't left until that stay ends.
+const against_wall = 0.001
+const longest_pause = frames_per_second / 2
 
 // A top that's lower than this is as good as on the floor.
 const ankle_height = 0.05
@@ -75,11 +80,7 @@ fn wall_beats(film: Film) -> List<Beat> {
       if is_away and is_leaning(shot.pose) { found.push(Beat { frame, event: :returned }) }
       (last_push, is_away) = (frame, false)
     } else if not is_away and shot.pose.top.x > clear_of_wall {
-      // The top takes a while to get clear, so the parting is dated back to the wall's last push.
-      if parting_at(film, last_push) is some(parting) {
-        found.push(Beat { frame: last_push, event: :parted(parting) })
-      }
-
+      if parting_after(film, last_push) is some(beat) { found.push(beat) }
       is_away = true
     }
   }
@@ -87,10 +88,22 @@ fn wall_beats(film: Film) -> List<Beat> {
   found
 }
 
-fn parting_at(film: Film, frame: Size) -> Parting? {
-  (start, height) = (film.at(0).pose.top.y, try film.at(frame).push_height)
+// The top takes a while to get clear, so its parting is dated back.
+fn parting_after(film: Film, last_push: Size) -> Beat? {
+  stay = film.frames[last_push + 1..].find_where(it => it.pose.top.x > against_wall)
+    else panic("this top got clear of its wall")
+  (frame, height) = if stay > longest_pause {
+    (last_push + stay, film.at(last_push + stay).pose.top.y)
+  } else {
+    (last_push, try film.at(last_push).push_height)
+  }
+
+  start = film.at(0).pose.top.y
   if min(start, height) < ankle_height { return none }
-  Parting { height, share: height / start, pose: film.at(frame).pose }
+  Beat {
+    frame,
+    event: :parted(Parting { height, share: height / start, pose: film.at(frame).pose }),
+  }
 }
 
 // A foot may skip along the floor, but that isn't a landing.
