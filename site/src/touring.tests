@@ -51,6 +51,15 @@ test "so is one that's stopped at another lean, even by leaving the page" {
   expect lean != "780" and third.value("Lean") == lean and kept_rows(third).is_empty()
 }
 
+test "a ladder that's added in the middle of a Guide stops it, and both are passed on" {
+  tab = open_lesson("First kick")
+  guide_for(tab, 1s)
+  click_each(tab, ["Add a ladder", "Ladder A"])
+  expect tab.is_enabled("Guide") and tab.value("Lean") != "780"
+  other = open_tab("/")
+  expect other.count(css(".ladder")) == 2 and other.value("Lean") == tab.value("Lean")
+}
+
 test "a tab that's opened in the middle of a Guide over whole curves gets the latest change" {
   set_time_limit(120s)
   (_, second) = open_two("First kick")
