@@ -1,4 +1,5 @@
 # Reviews
+Bugs 1 to 5 below have since been fixed, and question 4 has been settled. README.md has today's rules.
 
 ## 2027-01-09, of 951a69b
 Two bugs were found, and both were seen on the page in Chromium. The program wasn't changed.

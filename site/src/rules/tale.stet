@@ -35,6 +35,13 @@ pub fn lines(fall: Fall) -> List<Line> {
     }
   }
 
+  // Nothing is told of a ladder that it didn't do.
+  claim every line in result {
+    if line.ladder is some(index) {
+      any beat in fall.flights[index].beats { identical(beat, line.beat) }
+    }
+  }
+
   // They're in order of time, and a kick is ahead of its moment's other lines.
   claim every i in 1..result.size {
     (first, second) = (result[i - 1].beat, result[i].beat)
@@ -48,7 +55,9 @@ pub fn lines(fall: Fall) -> List<Line> {
   for index, flight in fall.flights {
     invariant every line in told {
       if line.ladder is some(whose) {
-        whose < index and is_wanted(line.beat, fall.flights[whose], fall)
+        whose < index
+          and is_wanted(line.beat, fall.flights[whose], fall)
+          and any beat in fall.flights[whose].beats { identical(beat, line.beat) }
       }
     }
 

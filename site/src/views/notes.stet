@@ -27,9 +27,8 @@ pub view Notes() {
             <li class.parting={beat.event is :parted(_)}>
               <span class="when">{words.time(beat.frame)}</span>
               <span>
-                if @is_crowded and ladder is some(index) { <Name index={index}/> } {sentence(
-                  beat.event
-                )}
+                if @is_crowded and ladder is some(index) { <Name index={index}/> }
+                {sentence(beat.event)}
               </span>
             </li>
           }
