@@ -1,8 +1,8 @@
 // What kept falls draw on the board.
 import test_tabs { css, wait }
 import ./helpers {
-  click_each, is_at, keep_from, kept_rows, kept_traces, open_lesson, open_scene, points, ticks,
-  refusal, trace_of, whole_tale,
+  click_each, is_at, keep_from, kept_rows, kept_traces, open_lesson, open_scene, points, refusal,
+  ticks, trace_of, whole_tale, wind,
 }
 import ./rules/scene { Ladder, Room }
 
@@ -11,7 +11,7 @@ with test_tabs
 test "a kept fall is drawn while it's ticked, unless it's the one on the board" {
   tab = open_lesson("Two thirds")
   for lean in [750, 600, 450] { keep_from(tab, lean) }
-  tab.type("Time", "400")
+  wind(tab, 400)
   expect tab.count(css(".guided .trace")) == 2 and tab.count(css(".free .trace")) == 2
   expect kept_traces(tab) == [2, 2, 0, 0, 0, 0] and ticks(tab) == [true, true, true]
   expect tab.texts(css(".tag")) == ["1", "2"]
@@ -32,9 +32,9 @@ test "a kept fall is drawn while it's ticked, unless it's the one on the board" 
 test "the whole fall is kept, with the chalks of the moment, and later changes leave it alone" {
   tab = open_lesson("First kick")
   tab.click("Kick")
-  tab.type("Time", "796")
+  wind(tab, 796)
   whole = trace_of(tab, "free", 2)
-  tab.type("Time", "120")
+  wind(tab, 120)
   tab.click("Stand up")
   tab.type("Lean", "500")
   click_each(tab, ["Chalk on the top", "Keep"])

@@ -1,5 +1,5 @@
 import test_tabs { BrowserTab, becomes_true, css, wait }
-import ./helpers { is_at, open_sample, point_to, press_at, rail, trace_of }
+import ./helpers { is_at, open_sample, point_to, press_at, rail, trace_of, wind }
 
 with test_tabs
 
@@ -42,7 +42,7 @@ test "the timeline winds the ladder and its traces back" {
   expect tab.is_disabled("Time") and tab.is_disabled("Play") and tab.is_disabled("Stand up")
   tab.click("Kick")
   wait(4s)
-  tab.type("Time", "60")
+  wind(tab, 60)
   wait(1s)
   expect clock(tab) == "0.25 s" and trace_of(tab, "free", 5).size == 61
   expect trace_of(tab, "free", 5).last() == rail(tab)[1] and rail(tab)[2].y > 3.0

@@ -120,12 +120,18 @@ pub fn kick_at(tab: BrowserTab, strength: Int) {
   tab.click("Kick")
 }
 
-pub fn last_moment(tab: BrowserTab) -> Text {
-  tab.attribute(css(".timeline input"), "max") else panic("it has an end")
+// A moment is 1/240 s.
+pub fn wind(tab: BrowserTab, moment: Int) { tab.type("Time", "{moment}") }
+
+pub fn last_moment(tab: BrowserTab) -> Int {
+  tab.attribute("Time", "max")?.to_int() else panic("the timeline has an end")
 }
+
+// The lines that are showing, as in "0.00 s The foot slips."
+pub fn commentary(tab: BrowserTab) -> List<Text> { tab.texts(css(".notes li")) }
 
 // Winds to the end of the fall, and reads the commentary.
 pub fn whole_tale(tab: BrowserTab) -> List<Text> {
-  tab.type("Time", last_moment(tab))
-  tab.texts(css(".notes li"))
+  wind(tab, last_moment(tab))
+  commentary(tab)
 }

@@ -1,7 +1,7 @@
 // Kicks that a rough floor can hold, on a ladder that could also have slid.
 import test_tabs { BrowserTab, css, open_blank_tab }
 import ./helpers {
-  card, click_each, kept_figures, kept_rows, kick_at, open_lesson, refusal, whole_tale,
+  card, click_each, kept_figures, kept_rows, kick_at, open_lesson, refusal, whole_tale, wind,
 }
 
 with test_tabs
@@ -27,7 +27,7 @@ test "a foot with 198 N of grip to spare holds a kick of 133 N, and its card nev
   tab = open_top_heavy(600)
   expect stays_put_at(tab, 26)
   for moment in [0, 1, 2, 30, 59, 60, 61, 119] {
-    tab.type("Time", "{moment}")
+    wind(tab, moment)
     expect card(tab)[..3] == ["510 N", "459 N", "261 N"]
   }
 }

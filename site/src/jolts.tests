@@ -1,6 +1,6 @@
 // What the foot's card and the arrows show as a ladder strikes a wall or the floor.
 import test_tabs { BoundingBox, BrowserTab, css, open_tab, wait }
-import ./helpers { card, click_each, labels, open_lesson, open_scene, points }
+import ./helpers { card, click_each, commentary, labels, open_lesson, open_scene, points, wind }
 import ./rules/film { Film }
 import ./rules/scene { Ladder, Room }
 
@@ -14,8 +14,6 @@ fn start(tab: BrowserTab, button: Str) {
   tab.click(button)
   tab.click("Pause")
 }
-
-fn wind(tab: BrowserTab, moment: Int) { tab.type("Time", "{moment}") }
 
 fn figures_at(tab: BrowserTab, moment: Int) -> List<Text> {
   wind(tab, moment)
@@ -34,15 +32,14 @@ test "the first lesson's landing gives no figures, and the moments on each side 
   tab = open_tab("/")
   start(tab, "Kick")
   expect figures_at(tab, 276) == ["57 N", "6 N", "6 N"]
-  expect not tab.has_text(css(".notes"), "It hits the floor")
+  expect not commentary(tab).any(it => it.contains("It hits the floor"))
   expect_jolt_at(tab, 277, "231 N")
-  expect tab.is_visible("It hits the floor at 11.4 m/s.")
+  expect commentary(tab).last() == "1.15 s It hits the floor at 11.4 m/s."
   expect figures_at(tab, 278) == ["58 N", "6 N", "6 N"] and card(tab)[3] == slips
 }
 
 test "a jolt that's over before its moment ends still counts, unless the ladder comes to rest" {
-  tab = open_tab("/")
-  tab.click("Two thirds")
+  tab = open_lesson("Two thirds")
   start(tab, "Let go")
   expect figures_at(tab, 320) == ["29 N", "0 N", "0 N"]
   expect_jolt_at(tab, 321, "118 N")
@@ -50,14 +47,13 @@ test "a jolt that's over before its moment ends still counts, unless the ladder 
 
   // Its foot strikes the right wall.
   wind(tab, 779)
-  expect tab.texts(css(".notes li:last-child > span")) == ["3.25 s", "It comes to rest."]
+  expect commentary(tab).last() == "3.25 s It comes to rest."
   expect card(tab) == ["59 N", "0 N", "0 N", "It needs no friction to stay put."]
   expect labels(tab) == ["118 N", "59 N", "59 N"]
 }
 
 test "one ladder's jolt makes no difference to another's card or arrows" {
-  tab = open_tab("/")
-  tab.click("Paint race")
+  tab = open_lesson("Paint race")
   start(tab, "Let go")
   expect_jolt_at(tab, 218, "397 N")
   tab.click("Ladder B")
@@ -78,7 +74,8 @@ test "so is a hinge that lands" {
   tab = open_scene(Room { floor: 20 }, [Ladder { is_hinged: true, bend: 26, lean: 600 }])
   start(tab, "Let go")
   expect_jolt_at(tab, 221, "118 N")
-  expect figures_at(tab, 305) == ["29 N", "6 N", "3 N"] and tab.is_visible("It comes to rest.")
+  expect figures_at(tab, 305) == ["29 N", "6 N", "3 N"]
+  expect commentary(tab).last() == "1.27 s It comes to rest."
 }
 
 test "the card tells of a jolt even while the foot is off the floor" {
@@ -170,8 +167,7 @@ fn places_of_cards(tab: BrowserTab, moment: Int) -> List<BoundingBox> {
 test "the cards stay where they are as a fall plays through a jolt, on any screen" {
   set_time_limit(120s)
   (lesson, button, jolt) = each(("First kick", "Kick", 277), ("Paint race", "Let go", 218))
-  tab = open_tab("/")
-  tab.click(lesson)
+  tab = open_lesson(lesson)
   start(tab, button)
   for width in [1280, 700, 390, 320] {
     tab.resize(width, 800)

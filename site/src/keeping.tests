@@ -1,7 +1,7 @@
 // The Keep button, and the table of kept falls.
 import test_tabs { BrowserTab, css, wait }
 import ./helpers {
-  click_each, keep_from, kept_figures, kept_rows, open_lesson, open_scene, refusal,
+  click_each, keep_from, kept_figures, kept_rows, open_lesson, open_scene, refusal, wind,
 }
 import ./rules/scene { Ladder, Room }
 
@@ -30,7 +30,7 @@ test "falls from three leans each get a row, with the commentary's figures" {
 test "a later kick makes another fall, and leaves the row of the first as it was" {
   tab = open_lesson("Two thirds")
   click_each(tab, ["Let go", "Keep"])
-  tab.type("Time", "120")
+  wind(tab, 120)
   expect refusal(tab) == "This is already kept as fall 1."
   click_each(tab, ["Kick", "Keep"])
   expect kept_figures(tab) == [
@@ -56,7 +56,7 @@ test "a ladder that leaves the wall twice has the first time in its row" {
   tab = open_scene(Room { floor: 20 }, [Ladder { is_hinged: true, lean: 600 }])
   click_each(tab, ["Let go", "Keep"])
   expect kept_figures(tab) == ["1: 60.0°, 3.38 m, 0.50 s, 3.26 m, 97%, 0.92 s, 6.2 m/s"]
-  tab.type("Time", "300")
+  wind(tab, 300)
   expect tab.count(css(".notes li.parting")) == 2
 }
 
@@ -66,8 +66,8 @@ test "each ladder's row has its own set-up, and every kick that's left" {
     Ladder { side: :right, is_hinged: true, bend: 40, lean: 0, cans: Set.of([2]) },
   ])
   tab.click("Kick")
-  for moment in ["24", "96", "48"] {
-    tab.type("Time", moment)
+  for moment in [24, 96, 48] {
+    wind(tab, moment)
     tab.click("Kick")
   }
 

@@ -1,5 +1,5 @@
 import test_tabs { css, wait }
-import ./helpers { is_at, open_sample, point_to, press_at, rail }
+import ./helpers { is_at, open_sample, point_to, press_at, rail, wind }
 
 with test_tabs
 
@@ -10,7 +10,7 @@ test "the keys kick, pause, step and stand the ladder up" {
   tab.press("k")
   wait(300ms)
   tab.press("p")
-  tab.type("Time", "60")
+  wind(tab, 60)
   for key in [".", ".", ","] { tab.press(key) }
   wait(1s)
   expect tab.value("Time") == "66"

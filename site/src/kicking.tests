@@ -1,8 +1,8 @@
 // The Kick strength slider.
 import test_tabs { BrowserTab, css, open_blank_tab, open_tab, wait }
 import ./helpers {
-  card, click_each, kept_figures, kept_rows, kept_traces, kick_at, labels, last_moment, open_lesson,
-  open_scene, rail, refusal, trace_of, whole_tale,
+  card, click_each, commentary, kept_figures, kept_rows, kept_traces, kick_at, labels, last_moment,
+  open_lesson, open_scene, rail, refusal, trace_of, whole_tale, wind,
 }
 import ./rules/scene { Ladder, Room }
 
@@ -55,7 +55,7 @@ test "a kick within the floor's spare grip moves nothing, and one percent more s
   arrows = labels(tab)
   kick_at(tab, 21)
   expect whole_tale(tab) == ["0.00 s A kick, at 21% strength!", "0.00 s It stays put."]
-  tab.type("Time", "24")
+  wind(tab, 24)
   expect card(tab)[..3] == ["118 N", "47 N", "21 N"] and tab.count(css(".boot")) == 1
   expect arrows.size == 4 and labels(tab) == arrows
 
@@ -74,7 +74,7 @@ test "each ladder is shoved with that share of its own loaded weight" {
 
   tab.click("Stand up")
   kick_at(tab, 22)
-  tab.type("Time", "24")
+  wind(tab, 24)
   for ladder in ["Ladder A", "Ladder B"] {
     tab.click(ladder)
     expect card(tab)[3] == "That isn't enough to stop it, so it slips."
@@ -114,7 +114,7 @@ test "moving the slider leaves the fall as it is, and sets only the next kick" {
   tab = open_scene(Room { floor: 40 }, [Ladder { ..test_ladder, chalks: Set.of([2]) }])
   kick_at(tab, 40)
   expect whole_tale(tab).last() == "0.56 s It comes to rest." and rail(tab)[2].x == 0.0
-  tab.type("Time", "120")
+  wind(tab, 120)
   before = (rail(tab), trace_of(tab, "free", 2), last_moment(tab))
   tab.type("Kick strength", "100")
   wait(200ms)
@@ -134,9 +134,9 @@ test "a fall plays on while the slider moves, and a gentle kick can take over fr
   wait(100ms)
   tab.type("Kick strength", "10")
   wait(1.5s)
-  expect tab.texts(css(".notes li")).has("1.11 s It hits the floor at 9.0 m/s.")
+  expect commentary(tab).has("1.11 s It hits the floor at 9.0 m/s.")
 
-  tab.type("Time", "12")
+  wind(tab, 12)
   tab.click("Kick")
   expect whole_tale(tab) == [
     "0.00 s A kick!",
@@ -194,7 +194,7 @@ test "a kick of another strength makes another fall, and the slider alone doesn'
 test "Replay gives each kick its own strength, and puts the slider back to where it was at Keep" {
   tab = open_test_ladder()
   kick_at(tab, 40)
-  tab.type("Time", "120")
+  wind(tab, 120)
   kick_at(tab, 100)
   told = whole_tale(tab)
   tab.type("Kick strength", "15")

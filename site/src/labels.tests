@@ -1,6 +1,6 @@
 // Whether the force arrows can be read, as Chromium lays them out.
 import test_tabs { BrowserTab, css, open_tab, wait }
-import ./helpers { open_scene }
+import ./helpers { commentary, last_moment, open_lesson, open_scene, wind }
 import ./rules/scene { Ladder, Room }
 
 with test_tabs
@@ -21,8 +21,7 @@ fn expect_labels_apart(tab: BrowserTab) {
 }
 
 test "a fallen ladder's weight can be read, beside the floor's pushes" {
-  tab = open_tab("/")
-  tab.set_frame_rate(20)
+  tab = open_lesson("First kick")
   tab.click("Forces")
   tab.click("Kick")
   wait(4s)
@@ -32,13 +31,12 @@ test "a fallen ladder's weight can be read, beside the floor's pushes" {
 }
 
 test "the arch ends with its foot and top together, and each has labels of its own" {
-  tab = open_tab("/")
-  tab.set_frame_rate(20)
-  tab.click("The arch")
+  tab = open_lesson("The arch")
   tab.click("Let go")
   tab.click("Left wall icy")
   wait(5s)
-  expect tab.is_visible("It comes to rest.") and tab.count(css("[data-face=floor] .push")) == 2
+  expect commentary(tab).last() == "2.62 s It comes to rest."
+  expect tab.count(css("[data-face=floor] .push")) == 2
   expect_labels_apart(tab)
   expect_on_board(tab)
 }
@@ -67,9 +65,9 @@ test "the arrows can be read all through a fall, on any screen and in either vie
   tab.click("Forces")
   expect_on_board(tab)
   tab.click("Kick")
-  last = (tab.attribute("Time", "max") else "").to_int() else panic("it has no end")
+  last = last_moment(tab)
   for frame in [last / 16, last / 8, last / 4, last / 2, last] {
-    tab.type("Time", "{frame}")
+    wind(tab, frame)
     expect_on_board(tab)
   }
 

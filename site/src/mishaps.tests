@@ -1,6 +1,6 @@
 // Things that go wrong in a classroom.
 import test_tabs { css, open_blank_tab, open_tab, role, wait }
-import ./helpers { is_at, open_sample, open_scene, point_to, press_at, rail }
+import ./helpers { commentary, is_at, open_sample, open_scene, point_to, press_at, rail, wind }
 import ./rules/scene { Ladder, Room, Rung }
 
 with test_tabs
@@ -74,7 +74,7 @@ test "a ladder that's let go flat or upright on ice just stays there" {
   before = rail(tab)
   tab.click("Let go")
   wait(1s)
-  expect rail(tab) == before and tab.is_visible("It stays put.")
+  expect rail(tab) == before and commentary(tab) == ["0.00 s It stays put."]
 }
 
 test "a second tab doesn't disturb the first one's board" {
@@ -91,7 +91,7 @@ test "the page doesn't freeze on a ladder that folds up in the far corner" {
   ladder = Ladder { length: 250, is_hinged: true, bend: 43, lean: 438, cans, can_mass: 40 }
   tab = open_scene(Room { left_wall: 33, right_wall: 9 }, [ladder])
   tab.click("Kick")
-  tab.type("Time", "2400")
+  wind(tab, 2400)
   expect is_at(rail(tab)[0], 8.0, 0.0) and is_at(rail(tab)[1], 8.0, 1.25)
 }
 

@@ -1,5 +1,5 @@
 import test_tabs { css, wait }
-import ./helpers { open_scene, points }
+import ./helpers { open_scene, points, wind }
 import ./rules/film { Film }
 import ./rules/scene { Ladder, Room }
 
@@ -70,7 +70,7 @@ test "the foot's card doesn't borrow another joint's forces while the foot is in
 
   tab = open_scene(room, [ladder])
   tab.click("Kick")
-  tab.type("Time", "{frame}")
+  wind(tab, frame)
   expect tab.is_visible("The foot is off the floor.") and tab.count(css(".foot dd")) == 0
 }
 

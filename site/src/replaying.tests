@@ -1,8 +1,8 @@
 // Playing a kept fall again.
 import test_tabs { css, wait }
 import ./helpers {
-  click_each, is_at, keep_from, kept_rows, kept_traces, lesson_of, open_lesson, rail, refusal,
-  ticks, trace_of,
+  click_each, commentary, is_at, keep_from, kept_rows, kept_traces, lesson_of, open_lesson, rail,
+  refusal, ticks, trace_of, wind,
 }
 
 with test_tabs
@@ -10,7 +10,7 @@ with test_tabs
 test "Replay puts back the ladder as it was let go, and Undo brings back her own" {
   tab = open_lesson("First kick")
   tab.click("Kick")
-  tab.type("Time", "120")
+  wind(tab, 120)
   tab.click("Stand up")
   tab.type("Lean", "500")
   click_each(tab, ["Chalk on the top", "Keep", "Chalk on rung 2", "Hinged", "Right"])
@@ -20,7 +20,7 @@ test "Replay puts back the ladder as it was let go, and Undo brings back her own
   expect tab.count(css(".hinge")) == 0 and tab.count(css("circle.chalk")) == 5
   expect tab.value("Lean") == "780" and tab.value("Time") == "0" and is_at(rail(tab)[2], 0.0, 4.402)
   wait(200ms)
-  expect tab.is_visible("A kick!") and tab.count(css(".free .trace")) == 5
+  expect commentary(tab).has("0.00 s A kick!") and tab.count(css(".free .trace")) == 5
   expect kept_traces(tab)[0] == 0 and ticks(tab) == [true]
 
   tab.click("Undo")
@@ -31,9 +31,9 @@ test "Replay puts back the ladder as it was let go, and Undo brings back her own
 test "after another lesson and a reload, Replay gives the same fall, with its kick" {
   tab = open_lesson("Two thirds")
   click_each(tab, ["Let go", "Keep"])
-  tab.type("Time", "120")
+  wind(tab, 120)
   click_each(tab, ["Kick", "Keep"])
-  tab.type("Time", "760")
+  wind(tab, 760)
   (rows, path) = (kept_rows(tab), trace_of(tab, "free", 10))
   tab.click("The arch")
   tab.reload()
@@ -41,8 +41,8 @@ test "after another lesson and a reload, Replay gives the same fall, with its ki
 
   tab.click("Replay fall 2")
   expect lesson_of(tab) == "Two thirds" and not tab.is_visible("Undo")
-  tab.type("Time", "760")
-  told = tab.texts(css(".notes li"))
+  wind(tab, 760)
+  told = commentary(tab)
   expect told.has("0.50 s A kick!") and told.last() == "3.04 s It comes to rest."
   expect trace_of(tab, "free", 10) == path
   expect refusal(tab) == "This is already kept as fall 2." and ticks(tab) == [false, false]

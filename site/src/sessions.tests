@@ -2,7 +2,7 @@
 import random
 import test_tabs { BrowserTab, css, open_tab }
 import vectors { Vec2 }
-import ./helpers { kept_rows, lesson_of, points, ticks, trace_of }
+import ./helpers { kept_rows, last_moment, lesson_of, points, ticks, trace_of, wind }
 
 with test_tabs
 
@@ -24,7 +24,7 @@ type Deed =
   | reload
 
 fn whole_trace(tab: BrowserTab) -> List<Vec2<F64>> {
-  tab.type("Time", tab.attribute(css(".timeline input"), "max") else panic("it has an end"))
+  wind(tab, last_moment(tab))
   trace_of(tab, "free", 5)
 }
 
@@ -53,7 +53,7 @@ fn Model.act(edit self, deed: Deed, roll: Int) {
     (:strength, _) => @tab.type("Kick strength", "{5 + roll}")
     (:kick_later, _) => {
       @tab.click("Let go")
-      @tab.type("Time", "{roll}")
+      wind(@tab, roll)
       @tab.click("Kick")
     }
     (:keep, _) | (:tick | :replay | :remove, none) => @keep()

@@ -1,7 +1,7 @@
 // With two ladders up, everything that's drawn or said has to belong to the right one.
 import test_tabs { BrowserTab, css, wait }
 import vectors { Vec2 }
-import ./helpers { is_at, open_scene, point_to, points, press_at, rail, trace_of }
+import ./helpers { is_at, open_scene, point_to, points, press_at, rail, trace_of, wind }
 import ./rules/scene { Ladder, Room }
 
 with test_tabs
@@ -63,7 +63,7 @@ test "each ladder's free marks follow it, and wind back with it" {
   expect is_at(copy_of(tab, "free", "child")[2], 8.0, 2.598)
   expect copy_of(tab, "free", "last-child")[2].y < 0.3
 
-  tab.type("Time", "120")
+  wind(tab, 120)
   expect (copy_of(tab, "free", "last-child")[2] - rail(tab, 1)[2]).length() < 0.18
   expect rail(tab, 1)[2].y > 1.5
 }
@@ -83,7 +83,7 @@ test "a second kick comes at the moment that's shown, and keeps the traces up to
   tab = open_pair()
   tab.click("Let go")
   wait(3s)
-  tab.type("Time", "48")
+  wind(tab, 48)
   before = trace_of(tab, "free", 5, index: 1)
   tab.click("Kick")
   wait(100ms)

@@ -2,8 +2,8 @@
 import random
 import test_tabs { BrowserTab, TabStorageArea, css, open_blank_tab, open_tab }
 import ./helpers {
-  click_each, is_at, kept_figures, kept_rows, kept_traces, lesson_of, rail, refusal, ticks,
-  trace_of,
+  click_each, commentary, is_at, kept_figures, kept_rows, kept_traces, lesson_of, rail, refusal,
+  ticks, trace_of, wind,
 }
 
 with test_tabs
@@ -89,7 +89,7 @@ test "only a change is passed on to new tabs, even one that puts a board back as
 test "a reload brings back the board but not its fall" {
   tab = open_tab("/")
   tab.click("Kick")
-  tab.type("Time", "300")
+  wind(tab, 300)
   expect tab.count(css(".free .trace")) == 4
   tab.reload()
   expect tab.count(css(".free .trace")) == 0 and tab.count(css(".guided .trace")) == 4
@@ -168,14 +168,14 @@ test "a fall that was kept before kicks had strengths is still kept, with its ki
 
   expect tab.value("Kick strength") == "100"
   tab.click("Kick")
-  tab.type("Time", "24")
+  wind(tab, 24)
   tab.click("Kick")
   expect refusal(tab) == "This is already kept as fall 2."
 
   tab.type("Kick strength", "5")
   tab.click("Replay fall 2")
-  tab.type("Time", "205")
-  told = tab.texts(css(".notes li"))
+  wind(tab, 205)
+  told = commentary(tab)
   expect told.has("0.10 s A kick!") and told.last() == "0.85 s It hits the floor at 9.5 m/s."
 }
 
