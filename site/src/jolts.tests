@@ -101,7 +101,7 @@ test "a ladder that's stood up from a jolt shows its forces again" {
   expect (card(tab), labels(tab)) == held
 }
 
-test "so is a sliding foot that jams" {
+test "a sliding foot that jams is a jolt" {
   tab = open_lesson("Two thirds")
   tab.click("Paint on rung 7")
   tab.type("Floor friction", "90")
@@ -115,7 +115,7 @@ test "so is a sliding foot that jams" {
   expect_jolt_at(tab, 21, "510 N")
 }
 
-test "a large force that lasts several moments isn't" {
+test "a large force that lasts several moments isn't a jolt" {
   ladder = Ladder {
     length: 297,
     is_hinged: true,

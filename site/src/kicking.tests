@@ -24,7 +24,7 @@ fn strength_of(tab: BrowserTab) -> Text {
   shown
 }
 
-test "the slider starts at today's kick, and the K key heeds it even while it has the focus" {
+test "the slider starts at 100%, and the K key heeds it even while it has the focus" {
   tab = open_lesson("Two thirds")
   expect strength_of(tab) == "100%"
   expect tab.attribute(css(".strength input"), "min") == "5"

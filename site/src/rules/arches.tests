@@ -1,5 +1,6 @@
 // These hold a hinged ladder to the statics of a three-hinged arch, which has just one answer.
 import ./film { Film }
+import ./helpers { events }
 import ./motion { Motion }
 import ./scene { Ladder, Lean, Room, Roughness }
 import ./story
@@ -53,9 +54,7 @@ fn arch(length: Int, bend: Int, lean: Int, cans: List<scene.Rung>, can_mass: Int
   Ladder { length, is_hinged: true, bend, lean, cans: Set.of(cans), can_mass }
 }
 
-fn stays_put(ladder: Ladder, room: Room) -> Bool {
-  story.beats(Film(ladder, room, none)).map(it => it.event) == [:stood]
-}
+fn stays_put(ladder: Ladder, room: Room) -> Bool { events(Film(ladder, room, none)) == [:stood] }
 
 test "an arch that stands on a smooth floor stands on every rougher one" {
   ladder = arch(352, 90, 234, [3], 19)

@@ -1,6 +1,7 @@
 // These compare whole falls with the separate calculation in model.tests, at a finer step.
 import random
 import ./film { Film, seconds }
+import ./helpers { random_setup }
 import ./model { Course, Landing }
 import ./scene { Ladder, Lean, Room, Roughness, Rung, Side, Strength }
 import ./story
@@ -148,16 +149,7 @@ fn survey(count: Int) -> Survey {
   var found = Survey {}
   for i in 0..count {
     var rng = random.stream(1200, i)
-    ladder = Ladder {
-      length: rng.between(250, 450),
-      is_hinged: rng.chance(0.5),
-      bend: rng.between(10, 90),
-      lean: rng.between(0, 900),
-      cans: Set.of(List.filled_by(rng.below(3), _ => Rung(rng.below(11)))),
-      can_mass: rng.between(2, 40),
-    }
-
-    room = Room { left_wall: rng.below(91), floor: rng.below(91), right_wall: rng.below(91) }
+    (ladder, room) = random_setup(edit rng)
     (drawn, worked) = both_courses(ladder, room, if rng.chance(0.5) { 100 } else { none })
     if drawn.landing is none and worked.landing is none { continue }
 

@@ -3,28 +3,17 @@ import random
 import vectors { vec2 }
 import ./diagram { Diagram }
 import ./film { Film }
+import ./helpers { events, random_setup }
 import ./motion { Touch }
 import ./pose { Point }
 import ./scene { Ladder, Room, Rung, Strength }
-import ./story { Event }
-
-fn events(film: Film) -> List<Event> { story.beats(film).map(it => it.event) }
 
 // It changes with the last bit of any joint's place, in any frame of these twice-kicked falls.
 fn fingerprint(count: Int) -> u64 {
   var print: u64 = 0
   for i in 0..count {
     var rng = random.stream(2027, i)
-    ladder = Ladder {
-      length: rng.between(250, 450),
-      is_hinged: rng.chance(0.5),
-      bend: rng.between(10, 90),
-      lean: rng.between(0, 900),
-      cans: Set.of(List.filled_by(rng.below(3), _ => Rung(rng.below(11)))),
-      can_mass: rng.between(2, 40),
-    }
-
-    room = Room { left_wall: rng.below(91), floor: rng.below(91), right_wall: rng.below(91) }
+    (ladder, room) = random_setup(edit rng)
     for frame in Film(ladder, room, 100).kicked_at(rng.below(200), 100).frames {
       (foot, knee, top) = (frame.pose.foot, frame.pose.knee, frame.pose.top)
       for figure in [foot.x, foot.y, knee.x, knee.y, top.x, top.y, frame.steady_push] {
@@ -36,10 +25,10 @@ fn fingerprint(count: Int) -> u64 {
   print
 }
 
-test "at 100%, falls are exactly what they were before a kick had a strength" {
+test "300 falls that are kicked at 100% keep their fingerprint, to the last bit" {
   set_time_limit(120s)
 
-  // This was taken from an earlier version, with each ladder's cans hung from the foot upward.
+  // A new value means that falls have changed, so a kept one may no longer replay as it was kept.
   expect fingerprint(300) == 296776460285431858
 }
 

@@ -1,9 +1,7 @@
-fn events(ladder: Ladder, room: Room, kick: Strength? = none) -> List<Event> {
-  beats(Film(ladder, room, kick)).map(beat => beat.event)
-}
+import ./helpers { events }
 
 test "on ice, a ladder slips, parts at two thirds, lands and stops" {
-  expect events(Ladder { lean: 600 }, Room {})
+  expect events(Film(Ladder { lean: 600 }, Room {}, none))
       is [:slipped, :parted(parting), :landed(speed), :stopped]
     and parting.share.is_near(2.0 / 3.0, 0.002)
     and parting.height.is_near(2.31, 0.01)
@@ -11,19 +9,21 @@ test "on ice, a ladder slips, parts at two thirds, lands and stops" {
     and speed.is_near(9.667, 0.02)
 }
 
-test "a ladder that holds just stands" { expect events(Ladder {}, Room { floor: 60 }) == [:stood] }
+test "a ladder that holds just stands" {
+  expect events(Film(Ladder {}, Room { floor: 60 }, none)) == [:stood]
+}
 
 test "a rough floor catches a kicked foot" {
-  expect events(Ladder {}, Room { floor: 60 }, kick: 100) == [:kicked(100), :slipped, :stopped]
+  expect events(Film(Ladder {}, Room { floor: 60 }, 100)) == [:kicked(100), :slipped, :stopped]
 }
 
 test "a foot that's stopped short rocks the top off the wall and back" {
-  expect events(Ladder {}, Room { floor: 90 }, kick: 100)
+  expect events(Film(Ladder {}, Room { floor: 90 }, 100))
     is [:kicked(100), :slipped, :parted(_), :returned, :stopped]
 }
 
 test "a ladder that's already flat has no height to part from" {
-  expect not events(Ladder { lean: 0 }, Room {}, kick: 100).any(it => it is :parted(_))
+  expect not events(Film(Ladder { lean: 0 }, Room {}, 100)).any(it => it is :parted(_))
 }
 
 test "a bare ladder at 60 degrees needs a friction of half its cotangent, which is 0.289" {
@@ -42,20 +42,20 @@ test "a hinged ladder buckles on any floor, if its top can't grip the wall" {
 test "the forecast agrees with the film" (ladder: Ladder, room: Room) {
   set_time_limit(120s)
   stands = forecast(Motion.released(ladder, room)) == :stands
-  expect stands == (events(ladder, room) == [:stood])
+  expect stands == (events(Film(ladder, room, none)) == [:stood])
 }
 
 test "a ladder that's only a hair from balance isn't forecast to stay put" {
   // On an icy wall this arch balances at 45 degrees. A tenth of a degree lower, it takes two
   // seconds to be seen to move.
   (ladder, room) = (Ladder { is_hinged: true, bend: 30, lean: 449 }, Room { floor: 60 })
-  expect events(ladder, room).any(it => it is :landed(_))
+  expect events(Film(ladder, room, none)).any(it => it is :landed(_))
   expect forecast(Motion.released(ladder, room)) == :buckles and least_floor(ladder, room) is none
 }
 
 // Only a ladder on the very edge of standing can start too slowly to notice, so this seeks the
 // edge.
-test "it agrees on the smoothest floor that's said to hold a ladder, at every lean" (
+test "the forecast agrees with the film on the smoothest floor that's said to hold each lean" (
   given: Ladder,
   walls: Room,
 ) {
@@ -63,7 +63,7 @@ test "it agrees on the smoothest floor that's said to hold a ladder, at every le
   for lean in 0..=scene.upright {
     ladder = Ladder { ..given, lean }
     floor = least_floor(ladder, walls) else continue
-    expect events(ladder, Room { ..walls, floor }) == [:stood]
+    expect events(Film(ladder, Room { ..walls, floor }, none)) == [:stood]
   }
 }
 
