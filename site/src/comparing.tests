@@ -1,8 +1,8 @@
 // What kept falls draw on the board.
 import test_tabs { css, wait }
 import ./helpers {
-  click_each, is_at, keep_from, kept_rows, kept_traces, open_lesson, open_scene, points, refusal,
-  ticks, trace_of, whole_tale, wind,
+  click_each, is_at, keep_from, kept_figures, kept_rows, kept_traces, open_lesson, open_scene,
+  points, refusal, ticks, trace_of, whole_tale, wind,
 }
 import ./rules/scene { Ladder, Room }
 
@@ -110,4 +110,18 @@ test "taking a can off and putting it back gives the same fall" {
   click_each(tab, ["Keep", "Paint on rung 4", "Paint on rung 4", "Kick"])
   expect whole_tale(tab) == told and trace_of(tab, "free", 10) == path
   expect refusal(tab) == "This is already kept as fall 1."
+}
+
+test "unticking Free hides the board's own fall, and leaves a kept one to compare" {
+  tab = open_lesson("Two thirds")
+  click_each(tab, ["Let go", "Keep"])
+  expect kept_figures(tab) == ["1: 75.0°, 3.86 m, 0.99 s, 2.58 m, 67%, 1.34 s, 10.1 m/s"]
+  tab.type("Lean", "600")
+  tab.click("Let go")
+  expect whole_tale(tab).has("0.65 s It leaves the wall 2.31 m up, at 67% of its starting height.")
+  expect tab.count(css(".free .trace")) == 2
+
+  tab.click("Free")
+  expect tab.count(css(".free .trace")) == 0 and kept_traces(tab) == [2, 0, 0, 0, 0, 0]
+  expect tab.count(css(".kept-1 .pointer")) == 1 and tab.texts(css(".tag")) == ["1"]
 }

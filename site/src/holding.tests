@@ -39,6 +39,19 @@ test "it holds up to the last percent of that grip, and no further" {
   expect not stays_put_at(tab, hardest + 1)
 }
 
+test "a rough wall takes some of the weight, and so holds a harder kick" {
+  tab = open_lesson("Two thirds")
+  tab.type("Lean", "500")
+  tab.type("Floor friction", "60")
+  for (wall, hardest) in [(0, 18), (60, 22)] {
+    tab.type("Left wall friction", "{wall}")
+    expect stays_put_at(tab, hardest)
+    kick_at(tab, hardest + 1)
+    expect whole_tale(tab)[1] == "0.00 s The foot slips."
+    tab.click("Stand up")
+  }
+}
+
 // As the page wrote it when that kick of 26% brought the ladder down.
 const top_heavy_scene =
   `{"room":{"left_wall":0,"floor":90,"right_wall":0},"ladders":[{"side":"left","length":400,`

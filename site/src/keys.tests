@@ -1,5 +1,5 @@
 import test_tabs { css, wait }
-import ./helpers { is_at, open_sample, point_to, press_at, rail, wind }
+import ./helpers { is_at, open_sample, point_to, press_at, rail, whole_tale, wind }
 
 with test_tabs
 
@@ -16,6 +16,18 @@ test "the keys kick, pause, step and stand the ladder up" {
   expect tab.value("Time") == "66"
   tab.press("s")
   expect is_at(rail(tab)[2], 0.0, 3.804)
+}
+
+test "holding K repeats the kick" {
+  tab = open_sample()
+  tab.key_down("k")
+  for _ in 0..2 {
+    wait(100ms)
+    tab.key_repeat("k")
+  }
+
+  tab.key_up("k")
+  expect whole_tale(tab).count(it => it.ends_with("A kick!")) == 3
 }
 
 test "a ladder that's kicked in the middle of a drag leaves the hand" {

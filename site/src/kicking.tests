@@ -147,6 +147,16 @@ test "a fall plays on while the slider moves, and a gentle kick can take over fr
   expect rail(tab)[2].x == 0.0
 }
 
+test "a kick in mid-shove starts a new fall if no top is on its wall" {
+  tab = open_lesson("The arch")
+  tab.click("Kick")
+  wind(tab, 36)
+  expect tab.count(css(".boot")) == 1 and rail(tab)[2].x == 0.027
+  kick_at(tab, 10)
+  expect whole_tale(tab) == ["0.00 s A kick, at 10% strength!", "0.00 s It stays put."]
+  expect not tab.is_visible("Undo")
+}
+
 test "each tab has its own slider, which a lesson resets and its Undo brings back" {
   first = open_tab("/")
   first.type("Kick strength", "35")

@@ -37,6 +37,13 @@ test "only the latest removal offers an Undo" {
   expect tab.count(css(".ladder")) == 2
 }
 
+test "a double click on Remove this ladder removes two" {
+  tab = open_sample()
+  for _ in 0..2 { tab.click("Add a ladder") }
+  tab.double_click("Remove this ladder")
+  expect tab.count(css(".ladder")) == 1
+}
+
 test "undoing a removal doesn't lose what's been done since" {
   tab = open_sample()
   tab.click("Add a ladder")

@@ -1,5 +1,5 @@
 import test_tabs { css, wait }
-import ./helpers { open_scene, points, wind }
+import ./helpers { open_lesson, open_scene, points, whole_tale, wind }
 import ./rules/film { Film }
 import ./rules/scene { Ladder, Room }
 
@@ -78,4 +78,18 @@ test "a wall that never pushes isn't said to" {
   tab = open_scene(Room {}, [Ladder { lean: 900 }])
   tab.click("Let go")
   expect tab.attribute(css(".wall svg"), "aria-label") == "The wall's push, which peaks at 0 N"
+}
+
+test "the wall's chart ends at the first landing, even if the wall pushes again after it" {
+  tab = open_lesson("Two thirds")
+  tab.click("Hinged")
+  tab.type("Lean", "600")
+  tab.type("Floor friction", "20")
+  tab.click("Let go")
+  told = whole_tale(tab)
+  expect told.has("0.92 s It hits the floor at 6.2 m/s.")
+  expect told.last() == "1.27 s It comes to rest."
+  expect tab.texts(css("[data-face=wall] text")) == ["12 N"]
+  expect tab.texts(css(".wall text")).last() == "0.92 s"
+  expect tab.attribute(css(".wall circle"), "cy")?.to_float() == 0.0
 }

@@ -1,6 +1,7 @@
 import test_tabs { BrowserTab, css, open_tab, wait }
 import ./helpers {
-  click_each, commentary, kept_figures, open_lesson, open_scene, points, rail, whole_tale, wind,
+  click_each, commentary, kept_figures, kick_at, open_lesson, open_scene, points, rail, whole_tale,
+  wind,
 }
 import ./rules/scene { Ladder, Room }
 
@@ -21,6 +22,19 @@ test "the forecast says whether a held ladder would stand, and what floor it nee
   ]
   tab.type("Lean", "200")
   expect tab.is_visible("Even the roughest floor here wouldn't hold it.")
+}
+
+test "an upright ladder needs no friction, and an arch on an icy wall falls on any floor" {
+  tab = open_lesson("Two thirds")
+  tab.type("Lean", "900")
+  expect tab.texts(css(".need")) == ["It needs no friction from the floor."]
+
+  tab.click("Hinged")
+  tab.type("Bend", "50")
+  tab.type("Lean", "600")
+  tab.type("Floor friction", "90")
+  expect tab.texts(css(".lead, .need"))
+    == ["Held at 60.0°. Let go, it would fall.", "Even the roughest floor here wouldn't hold it."]
 }
 
 test "a fall on ice is told as it happens, and the parting is marked on the wall" {
@@ -88,4 +102,49 @@ test "the mark and the kept row go with that leaving" {
   // The mark is drawn to the millimeter, with the top just coming away.
   top = points(tab, ".parting .pose")[2]
   expect (top.x, top.y) == (0.001, 3.885)
+}
+
+test "a ladder that's still gliding after ten seconds is said to be" {
+  tab = open_lesson("Two thirds")
+  tab.type("Lean", "30")
+  tab.click("Let go")
+  told = whole_tale(tab)
+  expect told.has("0.17 s It hits the floor at 2.5 m/s.")
+  expect told.last() == "10.00 s It's still moving when the recording ends."
+}
+
+test "a foot that skips along the floor without sliding isn't said to slip" {
+  tab = open_lesson("Two thirds")
+  tab.click("Hinged")
+  tab.type("Lean", "470")
+  tab.type("Left wall friction", "60")
+  tab.type("Floor friction", "80")
+  expect rail(tab)[0].x.is_near(2.66, 0.005)
+  kick_at(tab, 72)
+  told = whole_tale(tab)
+  expect told.has("0.47 s It hits the floor at 6.1 m/s.") and rail(tab)[0].x.is_near(3.62, 0.005)
+  expect not told.any(it => it.ends_with("The foot slips."))
+}
+
+test "only the latest seven lines are shown" {
+  tab = open_scene(Room { floor: 40 }, [
+    Ladder { lean: 700 },
+    Ladder { side: :right, length: 350, lean: 700 },
+    Ladder { length: 280, lean: 700 },
+  ])
+  kick_at(tab, 22)
+  wind(tab, 96)
+  tab.click("Kick")
+  wind(tab, 96)
+  expect commentary(tab).filter(it => it.contains("A kick"))
+    == ["0.00 s A kick, at 22% strength!", "0.40 s A kick, at 22% strength!"]
+  expect whole_tale(tab) == [
+    "0.00 s A: The foot slips.",
+    "0.00 s B: The foot slips.",
+    "0.00 s C: The foot slips.",
+    "0.40 s A kick, at 22% strength!",
+    "0.65 s A: It comes to rest.",
+    "0.65 s B: It comes to rest.",
+    "0.65 s C: It comes to rest.",
+  ]
 }

@@ -64,3 +64,13 @@ test "only the latest loss offers Undo, and each Undo leaves the other loss alon
   tab.click("Undo")
   expect kept_leans(tab) == "2: 70.0°" and lesson_of(tab) == "The arch"
 }
+
+test "a double click on Remove takes just one fall, and its Undo lasts ten seconds" {
+  tab = open_with([750, 600])
+  tab.double_click("Remove fall 1")
+  expect kept_leans(tab) == "2: 60.0°"
+  wait(9s)
+  expect tab.is_visible("Undo")
+  wait(2s)
+  expect not tab.is_visible("Undo")
+}
