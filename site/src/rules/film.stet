@@ -1,6 +1,7 @@
 // One ladder's free run, recorded ahead of time so that it can be played, slowed and wound back.
 import json { Json }
 import ./body { Body }
+import ./jolts { is_jolt }
 import ./motion { Motion, Touch, resting_steps, steps_per_second }
 import ./pose { Pose }
 import ./scene { Ladder, Room, Strength }
@@ -51,15 +52,17 @@ fn Frame.next(self, kick: Strength?) -> Frame {
   claim result.goes_with(@motion) and result.kick == kick
   claim result.motion.boot_strength == (kick else @motion.boot_strength)
 
-  // A frame that ends in a jolt has one, and so does one with a knock in any of its steps.
-  claim if result.motion.is_jolted or not result.knocks.is_empty() { result.has_jolt }
+  // It has a jolt just when one of its steps does, and any knock is one.
+  claim result.has_jolt == (is_jolt returned true)
+  claim if not result.knocks.is_empty() { result.has_jolt }
 
   var next = Frame { motion: @motion, pose: @pose, kick, steady_push: F64.infinity() }
   if kick is some(strength) { next.motion.kick(strength) }
   for _ in 0..steps_per_second / frames_per_second {
+    before = copy next.motion
     next.motion.step()
     next.knocks.append(next.motion.touches.filter(touch => touch.knock > 0.0))
-    if next.motion.is_jolted or next.motion.is_jammed() { next.has_jolt = true }
+    if is_jolt(before, next.motion) { next.has_jolt = true }
     if next.motion.touch(:top, :wall) is some(touch) { next.push_height = touch.point.y }
     next.steady_push = min(next.steady_push, next.motion.push(:top, :wall))
   }

@@ -7,7 +7,7 @@ import ./scene { Ladder, Room, Roughness, Side, Strength, full_strength, room_wi
 import ./solver { Axis, Constraint, Searches, obeys_friction, slowest_slide }
 
 pub const steps_per_second = 1200
-const step_seconds = 1.0 / F64(steps_per_second)
+pub const step_seconds = 1.0 / F64(steps_per_second)
 
 // A boot shoves the foot outward for a quarter of a second, with its kick's share of the ladder's
 // weight. It can't hurry a foot that's already going at its own speed, in meters a second.
@@ -19,14 +19,6 @@ const nearby = 0.08
 
 // A joint that arrives slower than this settles, and doesn't knock or bounce.
 const softest_knock = 0.5
-
-// One that arrives faster than this still gives the ladder a jolt.
-const softest_jolt = 0.01
-
-// A sliding joint jams if its surface's push more than doubles in one step, to over this many times
-// the ladder's weight, and is under half of that again within `jam_steps` more.
-const softest_jam = 5.0
-const jam_steps = 2
 
 // The forces on a ladder that has just stopped have settled after this many steps.
 const settling_steps = 5
@@ -95,10 +87,6 @@ pub type Motion {
   searches: Searches = Searches(),
   // Only the surfaces that pushed in the latest step are here.
   pub readonly touches: List<Touch> = [],
-  // Whether one of them met a joint that was coming at it. If so, their forces measure nothing.
-  pub readonly is_jolted: Bool = false,
-  // Those whose push leapt as their joint slid, which may turn out to be jams.
-  leaps: List<Touch> = [],
   // The touches that it rested on when it was kicked, for as long as it hasn't moved. A shove can
   // leave its own straining against each other, even once that's over.
   rested_on: List<Touch>? = none,
@@ -148,6 +136,11 @@ pub fn Motion.center(self) -> Point { vec2(@place.x, @place.y) }
 pub fn Motion.pose(self) -> Pose { @body.pose(@place) }
 pub fn Motion.is_still(self) -> Bool { solver.is_still(@velocity) }
 
+// Where a joint was before the latest step.
+pub fn Motion.last_point(self, joint: Joint) -> Point {
+  @body.lever(joint, @place - @velocity * step_seconds, @velocity).point
+}
+
 // The velocity belongs to the middle of the last step, so the place is taken there too.
 pub fn Motion.energy(self) -> F64 {
   @body.energy(@place - @velocity * (step_seconds / 2.0), @velocity)
@@ -161,19 +154,6 @@ pub fn Motion.push(self, joint: Joint, face: Face) -> F64 {
   @touch(joint, face)?.reaction.push else 0.0
 }
 
-// Whether a joint jammed in the latest step. Only the next steps can tell that from the start of a
-// large force that lasts.
-pub fn Motion.is_jammed(self) -> Bool {
-  if @leaps.is_empty() { return false }
-  var trial = copy self
-  for _ in 0..jam_steps {
-    trial.step()
-    if @leaps.any(it => trial.push(it.joint, it.face) < it.reaction.push / 2.0) { return true }
-  }
-
-  false
-}
-
 // It takes over from any kick that's still shoving.
 pub fn Motion.kick(edit self, strength: Strength) {
   @rested_on = @resting_touches()
@@ -185,7 +165,6 @@ pub fn Motion.is_being_kicked(self) -> Bool { @boot_steps_left > 0 }
 pub fn Motion.step(edit self) {
   claim identical(@body, old @body) and @room == old @room and @side == old @side
   claim @boot_strength == old @boot_strength
-  claim @is_jolted or every touch in @touches { not (touch.knock > 0.0) }
 
   var touches = @approaches()
   has_knock = touches.any(touch => touch.knock > 0.0)
@@ -209,39 +188,13 @@ pub fn Motion.step(edit self) {
     touches[i].slide = constraint.along.excess(velocity)
   }
 
-  pushes = touches.filter(touch => touch.reaction.grip != :apart)
-  @is_jolted = pushes.any(touch => @is_arriving(touch))
-  @leaps = pushes.filter(touch => @is_leaping(touch))
   @trend = if has_knock { Coordinates {} } else { velocity - @velocity }
   @velocity = velocity
   @searches = searches
   @place += velocity * step_seconds
-  @touches = pushes
+  @touches = touches.filter(touch => touch.reaction.grip != :apart)
   if @is_being_kicked() { @boot_steps_left -= 1 }
   if @rested_on is not none and not @is_still() { @rested_on = none }
-}
-
-// Whether a joint that's pushed in the coming step is arriving at its surface. One that's too slow
-// to knock closes its gap in one step and stops in the next, and both count. This goes by how far
-// the joint travels, since one that rests on a surface has some speed just from the ladder's swing.
-fn Motion.is_arriving(self, touch: Touch) -> Bool {
-  gap = touch.face.gap(touch.point)
-  travel = if @touch(touch.joint, touch.face) is some(last) {
-    touch.face.gap(last.point) - gap
-  } else {
-    last_point = @body.lever(touch.joint, @place - @velocity * step_seconds, @velocity).point
-    max(touch.face.gap(last_point) - gap, gap)
-  }
-
-  touch.knock > 0.0 or travel > softest_jolt * step_seconds
-}
-
-// Whether the coming step's push on a joint is such as a jam begins with. A joint that skims its
-// surface is sliding too, though it had no push in the last step.
-fn Motion.is_leaping(self, touch: Touch) -> Bool {
-  touch.reaction.push > softest_jam * @body.weight()
-    and touch.reaction.push > 2.0 * @push(touch.joint, touch.face)
-    and (@touch(touch.joint, touch.face)?.is_sliding() else (not @is_still()))
 }
 
 fn Motion.boot_load(self) -> Coordinates {
