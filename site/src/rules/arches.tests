@@ -2,6 +2,7 @@
 import ./film { Film }
 import ./helpers { events }
 import ./motion { Motion }
+import ./rest { is_steady }
 import ./scene { Ladder, Lean, Room, Roughness }
 import ./story
 
@@ -25,7 +26,7 @@ fn needs(ladder: Ladder) -> Needs {
 }
 
 fn stands(ladder: Ladder, wall: Roughness, floor: Roughness) -> Bool {
-  Motion.released(ladder, Room { left_wall: wall, floor, right_wall: wall }).is_steady()
+  is_steady(Motion.released(ladder, Room { left_wall: wall, floor, right_wall: wall }))
 }
 
 test "an arch stands on just those surfaces that statics says can hold it" (given: Ladder) {

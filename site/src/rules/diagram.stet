@@ -6,6 +6,7 @@
 import ./contact { Force, Reaction }
 import ./motion { Face, Motion, Touch, is_lawful }
 import ./pose { Joint, Point, Pose }
+import ./rest { resting_touches }
 import ./solver { has_stopped, is_under_way }
 
 // A joint that's lower than this many meters is drawn on the floor.
@@ -78,7 +79,7 @@ fn is_flat(pose: Pose) -> Bool {
 fn shown(motion: Motion) -> (Posture, List<Touch>) {
   pose = motion.pose()
   if motion.is_still() and is_flat(pose) { return (:flat, flat_touches(motion)) }
-  touches = motion.resting_touches() else return (:moving, motion.touches)
+  touches = resting_touches(motion) else return (:moving, motion.touches)
   if motion.body.is_hinged and is_down(pose.knee) and (is_down(pose.foot) or is_down(pose.top)) {
     end = if is_down(pose.foot) { Joint.foot } else { :top }
     if half_flat_touches(motion, touches, end) is some(shared) { return (:resting, shared) }

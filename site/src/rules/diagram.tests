@@ -124,7 +124,7 @@ test "a floor that can't give a flat half its share isn't shown giving less" {
   // The upper half leans on the wall with 12 newtons, and the floor bears 118.
   ladder = Ladder { is_hinged: true, lean: 600 }
   fallen = Film(ladder, Room { floor: 20 }, none).at(9999).motion
-  touches = fallen.resting_touches() else panic("it has come to rest")
+  touches = resting_touches(fallen) else panic("it has come to rest")
   expect half_flat_touches(fallen, touches, :foot) is not none
   expect half_flat_touches(Motion.released(ladder, Room { floor: 5 }), touches, :foot) is none
 }

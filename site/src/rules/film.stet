@@ -2,8 +2,9 @@
 import json { Json }
 import ./body { Body }
 import ./jolts { is_jolt }
-import ./motion { Motion, Touch, resting_steps, steps_per_second }
+import ./motion { Motion, Touch, steps_per_second }
 import ./pose { Pose }
+import ./rest { resting_steps }
 import ./scene { Ladder, Room, Strength }
 
 pub const frames_per_second = 240
@@ -50,7 +51,7 @@ pub fn Frame.first(ladder: Ladder, room: Room) -> Frame {
 
 fn Frame.next(self, kick: Strength?) -> Frame {
   claim result.goes_with(@motion) and result.kick == kick
-  claim result.motion.boot_strength == (kick else @motion.boot_strength)
+  claim result.motion.boot.strength == (kick else @motion.boot.strength)
 
   // It has a jolt just when one of its steps does, and any knock is one.
   claim result.has_jolt == (is_jolt returned true)
@@ -88,7 +89,7 @@ pub spec fn Film.opening_kick(self) -> Strength? { @frames.get(1)?.kick }
 
 // Whether the boot has this strength, and no other, in every frame after this one.
 pub spec fn Film.shoves_with(self, strength: Strength, after: Size) -> Bool {
-  every i in after + 1..@frames.size { @frames[i].motion.boot_strength == strength }
+  every i in after + 1..@frames.size { @frames[i].motion.boot.strength == strength }
 }
 
 // Whether it keeps all of the other film up to this frame, and is kicked this hard in the next.
@@ -145,13 +146,13 @@ fn recorded(take frames: List<Frame>, kick: Strength?, most: Int = longest_frame
   claim every i, frame in old frames { identical(result[i], frame) }
   claim every frame in result { frame.goes_with(result[0].motion) }
   claim if kick is some(strength) {
-    every i in old frames.size..result.size { result[i].motion.boot_strength == strength }
+    every i in old frames.size..result.size { result[i].motion.boot.strength == strength }
   }
 
   var still_for = 0
   for i in 0..most {
     next = frames[frames.size - 1].next(if i == 0 { kick } else { none })
-    still_for = if next.motion.is_still() and not next.motion.is_being_kicked() {
+    still_for = if next.motion.is_still() and not next.motion.boot.is_shoving() {
       still_for + 1
     } else {
       0

@@ -58,10 +58,10 @@ test "a foot moves just when the boot and the wall together ask too much of the 
 test "a kick that comes while the last is shoving takes over, for a fresh quarter of a second" {
   (first, second) = each((100, 10), (10, 100))
   film = Film(Ladder { lean: 700 }, Room { floor: 40 }, first).kicked_at(12, second)
-  shoved = film.frames.filter(it => it.motion.is_being_kicked())
+  shoved = film.frames.filter(it => it.motion.boot.is_shoving())
 
   // The sixtieth frame of a kick ends as the boot comes off.
-  expect shoved.map(it => it.motion.boot_strength)
+  expect shoved.map(it => it.motion.boot.strength)
     == List.filled(12, Strength(first)) + List.filled(59, Strength(second))
   expect events(film).any(it => it is :landed(_)) == (second == 100)
 }

@@ -1,32 +1,21 @@
 // A free ladder, moved on by one small step of time.
 import vectors { vec2 }
 import ./body { Body, Coordinates, Lever }
+import ./boot { Boot }
 import ./contact { Reaction }
 import ./pose { Joint, Point, Pose }
-import ./scene { Ladder, Room, Roughness, Side, Strength, full_strength, room_width }
+import ./rest { resting_touches }
+import ./scene { Ladder, Room, Roughness, Side, Strength, room_width }
 import ./solver { Axis, Constraint, Searches, obeys_friction, slowest_slide }
 
 pub const steps_per_second = 1200
 pub const step_seconds = 1.0 / F64(steps_per_second)
-
-// A boot shoves the foot outward for a quarter of a second, with its kick's share of the ladder's
-// weight. It can't hurry a foot that's already going at its own speed, in meters a second.
-const boot_steps = steps_per_second / 4
-const boot_speed = 3.0
 
 // No joint covers this many meters in one step, so a surface that's further off can be ignored.
 const nearby = 0.08
 
 // A joint that arrives slower than this settles, and doesn't knock or bounce.
 const softest_knock = 0.5
-
-// The forces on a ladder that has just stopped have settled after this many steps.
-const settling_steps = 5
-
-// A ladder that has kept still for this many steps is at rest. One that gains less than
-// `mere_rounding` of speed in a step can't get under way in that time.
-pub const resting_steps = steps_per_second / 4
-const mere_rounding = slowest_slide / F64(3 * resting_steps)
 
 // The surfaces, as a ladder sees them. The floor gives back some speed, and plaster gives none.
 pub table Face | outward: Point  | along: Point   | offset: F64 | bounce: F64 {
@@ -81,18 +70,13 @@ pub type Motion {
   pub readonly velocity: Coordinates = Coordinates {},
   // How the velocity changed in the latest step, unless that was by a knock.
   trend: Coordinates = Coordinates {},
-  boot_steps_left: Int = 0,
-  // That of the latest kick.
-  pub readonly boot_strength: Strength = full_strength,
+  pub readonly boot: Boot = Boot(),
   searches: Searches = Searches(),
   // Only the surfaces that pushed in the latest step are here.
   pub readonly touches: List<Touch> = [],
-  // The touches that it rested on when it was kicked, for as long as it hasn't moved. A shove can
-  // leave its own straining against each other, even once that's over.
-  rested_on: List<Touch>? = none,
 }
   claim every touch in @touches { is_lawful(touch, @room, @side) }
-  claim if @rested_on is some(before) {
+  claim if @boot.rested_on is some(before) {
     every touch in before { is_lawful(touch, @room, @side) and not touch.is_sliding() }
   }
 
@@ -105,31 +89,6 @@ pub fn Motion.released(ladder: Ladder, room: Room) -> Motion {
   var trial = copy still
   trial.step()
   Motion { ..still, touches: trial.touches }
-}
-
-// Whether it stays where it is, if it's at rest now and is left alone.
-pub fn Motion.is_steady(self) -> Bool {
-  var trial = copy self
-  for _ in 0..resting_steps {
-    trial.step()
-    if not trial.is_still() { return false }
-    if trial.velocity.dot(trial.velocity).sqrt() < mere_rounding { break }
-  }
-
-  true
-}
-
-// The touches that keep it still when it's left alone, or none if it's moving or about to. Its own
-// may be from the step that stopped it, and those don't balance.
-pub fn Motion.resting_touches(self) -> List<Touch>? {
-  if not @is_still() { return none }
-  if @rested_on is some(before) { return before }
-  var trial = Motion { ..self, boot_steps_left: 0 }
-  for _ in 0..settling_steps { trial.step() }
-  if not trial.is_still() { return none }
-
-  // A joint that's far from the center magnifies the rounding, which mustn't pass for a slip.
-  trial.touches.map(touch => Touch { ..touch, slide: 0.0 })
 }
 
 pub fn Motion.center(self) -> Point { vec2(@place.x, @place.y) }
@@ -156,15 +115,14 @@ pub fn Motion.push(self, joint: Joint, face: Face) -> F64 {
 
 // It takes over from any kick that's still shoving.
 pub fn Motion.kick(edit self, strength: Strength) {
-  @rested_on = @resting_touches()
-  (@boot_steps_left, @boot_strength) = (boot_steps, strength)
+  @boot = Boot.kicking(strength, resting_touches(self))
 }
 
-pub fn Motion.is_being_kicked(self) -> Bool { @boot_steps_left > 0 }
+pub fn Motion.without_boot(self) -> Motion { Motion { ..self, boot: Boot() } }
 
 pub fn Motion.step(edit self) {
   claim identical(@body, old @body) and @room == old @room and @side == old @side
-  claim @boot_strength == old @boot_strength
+  claim @boot.strength == old @boot.strength
 
   var touches = @approaches()
   has_knock = touches.any(touch => touch.knock > 0.0)
@@ -172,7 +130,7 @@ pub fn Motion.step(edit self) {
   // The velocity is half a step behind the place. A knock makes it useless as a guide to the step.
   turning = if has_knock { Coordinates {} } else { @velocity + @trend / 2.0 }
   var constraints = touches.map(touch => @constraint(touch, turning))
-  load = @body.own_load(@place, turning) + @boot_load()
+  load = @body.own_load(@place, turning) + @boot.load(@body, @place, @velocity)
   free = @velocity + @body.acceleration(@place, load) * step_seconds
   var searches = copy @searches
   velocity = @answer(edit constraints, free, has_knock, edit searches)
@@ -193,34 +151,7 @@ pub fn Motion.step(edit self) {
   @searches = searches
   @place += velocity * step_seconds
   @touches = touches.filter(touch => touch.reaction.grip != :apart)
-  if @is_being_kicked() { @boot_steps_left -= 1 }
-  if @rested_on is not none and not @is_still() { @rested_on = none }
-}
-
-fn Motion.boot_load(self) -> Coordinates {
-  if not @is_being_kicked() { return Coordinates {} }
-  gauge = @body.lever(:foot, @place, @velocity).along(Face.floor.along)
-  speed_per_newton = gauge.dot(@body.acceleration(@place, gauge)) * step_seconds
-  to_keep_up = (boot_speed - gauge.dot(@velocity)) / speed_per_newton
-  gauge * shove(to_keep_up, @body.weight(), @boot_strength)
-}
-
-// The boot's force, in newtons.
-fn shove(to_keep_up: F64, weight: F64, strength: Strength) -> F64 {
-  spec is_real = 1.0 <= weight <= 1e4
-  spec share = weight * F64(strength) / 100.0
-
-  // It never pulls, and never shoves with more than its share of the weight, to within rounding.
-  claim if is_real { not (result < 0.0) and not (result > share + 1e-9) }
-
-  // It only eases off to keep up with the foot.
-  claim if is_real and to_keep_up >= weight { result >= share - 1e-9 }
-  claim if is_real and 0.0 <= to_keep_up <= share - 1e-9 { result == to_keep_up }
-
-  // At full strength, the limit is exactly the weight.
-  claim if is_real and strength == 100 and to_keep_up >= 0.0 { result == min(to_keep_up, weight) }
-
-  to_keep_up.clamp(0.0, weight * (F64(strength) / 100.0))
+  @boot.step(@velocity)
 }
 
 // With strong friction, a bounce at a fixed share of the speed can add energy, which is known as
@@ -241,14 +172,12 @@ fn Motion.answer(
     every it in constraints { obeys_friction(it.reaction, it.along.excess(velocity)) }
   }
 
-  // The strain of a kick that moved nothing can outlast the boot.
-  is_kicked = @is_being_kicked() or @rested_on is not none
   velocity = try solver.solve(
     edit constraints,
     free,
     edit searches,
     was_still: @is_still(),
-    is_kicked: is_kicked,
+    is_kicked: @boot.is_felt(),
   )
   if not has_knock or @body.energy(@place, velocity) <= @body.energy(@place, free) {
     return velocity

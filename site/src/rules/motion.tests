@@ -121,9 +121,9 @@ fn expect_lawful_kick(ladder: Ladder, room: Room, strength: Strength = 100) {
   motion.kick(strength)
   var energy = motion.energy()
   for _ in 0..2 * steps_per_second {
-    is_kicked = motion.is_being_kicked()
+    is_shoved = motion.boot.is_shoving()
     motion.step()
-    if is_kicked { energy = motion.energy() }
+    if is_shoved { energy = motion.energy() }
     pose = motion.pose()
     for point in [pose.foot, pose.knee, pose.top] {
       for face in Face.all { expect face.gap(point) > -1e-3 }

@@ -157,7 +157,7 @@ test "a ladder that stops while a gentle kick is still shoving doesn't set off a
   room = Room { left_wall: 71, floor: 68 }
   frames = Film(ladder, room, 100).kicked_at(6, 27).frames[1..]
   stop = frames.find_where(it => it.motion.is_still()) else panic("it stops")
-  expect frames[stop].motion.is_being_kicked()
+  expect frames[stop].motion.boot.is_shoving()
   expect Stand { ladder, room, pose: frames[stop].pose }.surely_holds(27)
   expect frames[stop..].all(it => it.motion.is_still())
 }

@@ -2,6 +2,7 @@
 import ./film { Film, frames_per_second }
 import ./motion { Motion }
 import ./pose { Pose }
+import ./rest { is_steady }
 import ./scene { Ladder, Room, Roughness, Strength, roughest }
 
 // A top has parted once it's this many meters from the wall.
@@ -18,7 +19,7 @@ const ankle_height = 0.05
 pub type Forecast = stands | slips | buckles
 
 pub fn forecast(released: Motion) -> Forecast {
-  if released.is_steady() { return :stands }
+  if is_steady(released) { return :stands }
   if released.touches.any(touch => touch.joint == :foot and touch.is_sliding()) {
     :slips
   } else {
@@ -30,7 +31,7 @@ pub fn forecast(released: Motion) -> Forecast {
 pub fn least_floor(ladder: Ladder, room: Room) -> Roughness? {
   floors = List.filled_by(roughest + 1, i => Roughness(i))
   first =
-    floors.partition_point(floor => not Motion.released(ladder, Room { ..room, floor }).is_steady())
+    floors.partition_point(floor => not is_steady(Motion.released(ladder, Room { ..room, floor })))
   try floors.get(first)
 }
 

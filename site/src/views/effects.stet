@@ -11,7 +11,7 @@ pub view Effects(index: Size, side: Side) {
   fall = session.board.fall else return
   shot = session.shots[index]
 
-  if shot.motion.is_being_kicked() {
+  if shot.motion.boot.is_shoving() {
     <g
       class="boot"
       transform="translate({coordinates(spot(side, shot.pose.foot))}) scale({outward(side)} 1)"
