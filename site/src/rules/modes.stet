@@ -1,7 +1,9 @@
-// The exact forces, given a guess at what each contact is doing. The solver tries every guess when
-// a ladder is so nearly wedged that its usual way doesn't settle.
+// The exact forces, given a guess at what each contact is doing. The solver has two uses for them.
+// It tries every guess when relaxing doesn't settle, as for a ladder that's nearly wedged. And to
+// keep a resting ladder standing, it tries the one guess that every joint which is touching holds.
 import ./body { Coordinates }
 import ./contact { Force, friction_limit }
+import ./equations { eliminate }
 import ./solver { Axis, Constraint }
 
 type Mode = apart | slipping_back | slipping_on | holding
@@ -60,26 +62,4 @@ fn balance(count: Size, contact: Size, push: F64, sideways: F64) -> List<F64> {
   equation
 }
 
-// Gauss and Jordan's elimination.
-pub fn eliminate(take rows: List<List<F64>>) -> List<F64>? {
-  count = rows.size
-  for column in 0..count {
-    for row in column + 1..count {
-      if rows[row][column].abs() > rows[column][column].abs() { rows.swap(row, column) }
-    }
-
-    pivot = copy rows[column]
-    if pivot[column].abs() < 1e-18 { return none }
-    for row in 0..count {
-      if row == column { continue }
-      factor = rows[row][column] / pivot[column]
-      for i in column..=count { rows[row][i] -= factor * pivot[i] }
-    }
-  }
-
-  List.filled_by(count, i => rows[i][count] / rows[i][i])
-}
-
-expect eliminate([[0.0, 2.0, 6.0], [4.0, 1.0, 11.0]]) == some([2.0, 3.0])
-expect eliminate([[1.0, 2.0, 6.0], [2.0, 4.0, 11.0]]) is none
 expect guess_holding([true, false, true, false]) == 3 + 3 * 16

@@ -6,7 +6,7 @@ import ./contact { Reaction }
 import ./pose { Joint, Point, Pose }
 import ./rest { resting_touches }
 import ./scene { Ladder, Room, Roughness, Side, Strength, room_width }
-import ./solver { Axis, Constraint, Searches, obeys_friction, slowest_slide }
+import ./solver { Axis, Constraint, Searches, Start, obeys_friction, slowest_slide }
 
 pub const steps_per_second = 1200
 pub const step_seconds = 1.0 / F64(steps_per_second)
@@ -172,13 +172,7 @@ fn Motion.answer(
     every it in constraints { obeys_friction(it.reaction, it.along.excess(velocity)) }
   }
 
-  velocity = try solver.solve(
-    edit constraints,
-    free,
-    edit searches,
-    was_still: @is_still(),
-    is_kicked: @boot.is_felt(),
-  )
+  velocity = try solver.solve(edit constraints, free, edit searches, start: @start())
   if not has_knock or @body.energy(@place, velocity) <= @body.energy(@place, free) {
     return velocity
   }
@@ -188,6 +182,10 @@ fn Motion.answer(
   }
 
   solver.solve(edit constraints, free, edit searches)
+}
+
+fn Motion.start(self) -> Start {
+  if not @is_still() { :moving } else if @boot.is_felt() { :strained } else { :resting }
 }
 
 fn Motion.approaches(self) -> List<Touch> {

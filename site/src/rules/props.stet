@@ -3,8 +3,8 @@
 // of its two props.
 import ./body { Coordinates }
 import ./contact { Force, friction_limit }
-import ./modes { eliminate }
-import ./solver { Constraint }
+import ./equations { eliminate }
+import ./solver { Constraint, absurd_force }
 
 // A body has four ways to move, so if any forces can hold it, then four props can.
 const most_props = 4
@@ -34,7 +34,7 @@ pub fn forces_for(props: [Prop], constraints: [Constraint], free: Coordinates) -
   equations = effects.map(it => effects.map(other => it.dot(other)) + [-it.dot(free)])
   var forces = List.filled(constraints.size, Force {})
   for i, push in try eliminate(equations) {
-    if not (0.0 <= push < 1e9) { return none }
+    if not (0.0 <= push < absurd_force) { return none }
     forces[props[i].contact] += props[i].force * push
   }
 

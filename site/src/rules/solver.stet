@@ -1,5 +1,13 @@
-// Finds the forces at all of a ladder's contacts together. It asks each contact in turn what it
-// would take to hold, given the others, until the answers stop changing.
+// Finds the forces at all of a ladder's contacts together, in three stages.
+//
+// First it looks for any lawful answer. Usually it relaxes, which is to ask each contact in turn
+// what it would take to hold, given the others, until the answers stop changing. If they don't, it
+// searches the guesses in modes.stet, and a fall that keeps needing that recalls its latest first.
+//
+// With friction, both falling and standing can be lawful. So if that answer would move a ladder
+// that's at rest, it then looks for one that keeps it still.
+//
+// Those two stages only propose. Last, it checks the answer against the laws of touching.
 import ./body { Coordinates }
 import ./contact { Demand, Force, Reaction, is_full_friction, respond }
 import ./modes
@@ -18,6 +26,10 @@ const slack = 1e-9
 
 // No answer may be off by this many, which is a tenth of a millimeter in ten seconds.
 const creep = 1e-5
+
+// Equations that very nearly have no single answer give huge forces, which are only rounding. A
+// proposal of this many newtons is taken for one of those, and dropped before it reaches a surface.
+pub const absurd_force = 1e9
 
 // A speed below this is only the solver's rounding.
 pub const slowest_slide = 1e-7
@@ -139,15 +151,17 @@ fn Searches.recall(self, constraints: [Constraint], free: Coordinates) -> List<C
   none
 }
 
+// How the body comes to a step. One that's at rest is `strained` for as long as a kick is felt.
+pub type Start = moving | resting | strained
+
 // Takes the velocity that the body would have if it touched nothing, and returns the one that it
 // really gets. The constraints' reactions are the first guess, and are left as the answer.
-// Recalling, relaxing and the search only propose, and if they find no lawful answer there's none.
+// If no lawful answer is found, there's none.
 pub fn solve(
   edit constraints: List<Constraint>,
   free: Coordinates,
   edit searches: Searches,
-  was_still: Bool = false,
-  is_kicked: Bool = false,
+  start: Start = :moving,
 ) -> Coordinates? {
   claim are_same_contacts(constraints, old constraints)
   claim if result is some(velocity) { identical(velocity, velocity_under(constraints, free)) }
@@ -164,14 +178,7 @@ pub fn solve(
     if search(constraints, free, edit searches) is some(exact) { constraints = exact }
   }
 
-  // With friction, both falling and standing can be lawful. What's at rest then stays at rest.
-  if was_still and not is_still(velocity_under(constraints, free)) {
-    if standing(constraints, free) is some(held) {
-      constraints = held
-    } else if is_kicked and propped(constraints, free) is some(held) {
-      constraints = held
-    }
-  }
+  if kept_still(constraints, free, start) is some(held) { constraints = held }
 
   velocity = velocity_under(constraints, free)
   if constraints.all(it => it.agrees_with(velocity, creep)) { velocity } else { none }
@@ -226,6 +233,21 @@ fn search(
   none
 }
 
+// An answer that keeps a resting body still, if the constraints' own would move it.
+//
+// `standing` is a single guess, which works where statics allows just one set of forces, as for an
+// arch. That's enough for a ladder that's left alone, since any other that gets this far is
+// falling, or has nanometers left to settle. But a kick can tip any ladder toward sliding, even a
+// plain one, for which statics allows many sets. Only `propped` finds one of those, by trying
+// every choice of props. The two round differently, so using `propped` alone would change falls.
+fn kept_still(constraints: [Constraint], free: Coordinates, start: Start) -> List<Constraint>? {
+  claim if result is some(found) { are_same_contacts(found, constraints) }
+
+  if start == :moving or is_still(velocity_under(constraints, free)) { return none }
+  if standing(constraints, free) is some(held) { return held }
+  if start == :strained { propped(constraints, free) } else { none }
+}
+
 // The answer in which every joint that's touching holds, if that's lawful and keeps the body still.
 fn standing(constraints: [Constraint], free: Coordinates) -> List<Constraint>? {
   claim if result is some(found) { are_same_contacts(found, constraints) }
@@ -235,9 +257,7 @@ fn standing(constraints: [Constraint], free: Coordinates) -> List<Constraint>? {
   if is_still(velocity_under(held, free)) { held } else { none }
 }
 
-// Any lawful answer that keeps the body still, even where statics allows many. Only a kick calls
-// for it. A ladder that's left alone and gets this far is falling, or has nanometers left to
-// settle.
+// Any lawful answer that keeps the body still, even where statics allows many.
 fn propped(constraints: [Constraint], free: Coordinates) -> List<Constraint>? {
   claim if result is some(found) { are_same_contacts(found, constraints) }
 
@@ -255,7 +275,7 @@ fn try_guess(guess: Int, constraints: [Constraint], free: Coordinates) -> List<C
   claim if result is some(found) { are_same_contacts(found, constraints) }
 
   forces = try modes.forces_for(guess, constraints, free)
-  if not forces.all(it => it.push >= 0.0 and it.size() < 1e9) { return none }
+  if not forces.all(it => it.push >= 0.0 and it.size() < absurd_force) { return none }
   trial = with_forces(constraints, forces, free)
   velocity = velocity_under(trial, free)
   if trial.all(it => it.agrees_with(velocity, slack)) { trial } else { none }
