@@ -57,7 +57,7 @@ test "a ladder that leaves the wall twice has the first time in its row" {
   click_each(tab, ["Let go", "Keep"])
   expect kept_figures(tab) == ["1: 60.0°, 3.38 m, 0.50 s, 3.26 m, 97%, 0.92 s, 6.2 m/s"]
   wind(tab, 300)
-  expect tab.count(css(".notes li.parting")) == 2
+  expect tab.count(css(".notes li.leaving")) == 2
 }
 
 test "each ladder's row has its own set-up, and every kick that's left" {

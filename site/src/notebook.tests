@@ -47,13 +47,13 @@ test "the table names each chalk's curve, and says how far the fall has taken it
     and tab.has_text(css(".chalks"), "There's no chalk on it.")
 }
 
-test "two ladders each have their own chart and parting, and the clock runs until both are done" {
+test "two ladders each have their own chart and leaving, and the clock runs until both are done" {
   set_time_limit(120s)
   tab = open_scene(Room {}, [Ladder { lean: 900 }, Ladder { side: :right, lean: 800, length: 300 }])
   tab.click("Let go")
   wait(2s)
-  expect tab.count(css("#marks-0 .parting")) == 0
-  expect points(tab, "#marks-1 .parting .pose")[2].y.is_near(1.97, 0.02)
+  expect tab.count(css("#marks-0 .leaving")) == 0
+  expect points(tab, "#marks-1 .leaving .pose")[2].y.is_near(1.97, 0.02)
 
   // It's three quarters as heavy as the ladder whose push peaks at 28 newtons.
   tab.click("Ladder B")

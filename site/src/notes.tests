@@ -37,11 +37,11 @@ test "an upright ladder needs no friction, and an arch on an icy wall falls on a
     == ["Held at 60.0°. Let go, it would fall.", "Even the roughest floor here wouldn't hold it."]
 }
 
-test "a fall on ice is told as it happens, and the parting is marked on the wall" {
+test "a fall on ice is told as it happens, and the leaving is marked on the wall" {
   tab = open_scene(Room {}, [Ladder { lean: 650 }])
   tab.click("Let go")
   wait(200ms)
-  expect commentary(tab) == ["0.00 s The foot slips."] and tab.count(css("g.parting")) == 0
+  expect commentary(tab) == ["0.00 s The foot slips."] and tab.count(css("g.leaving")) == 0
   wait(6s)
   expect commentary(tab) == [
     "0.00 s The foot slips.",
@@ -49,7 +49,7 @@ test "a fall on ice is told as it happens, and the parting is marked on the wall
     "1.07 s It hits the floor at 9.8 m/s.",
     "3.18 s It comes to rest.",
   ]
-  expect points(tab, ".parting .pose")[2].y.is_near(2.42, 0.02)
+  expect points(tab, ".leaving .pose")[2].y.is_near(2.42, 0.02)
 }
 
 test "a ladder that a rough floor has saved is kicked again from where it stopped" {
@@ -96,11 +96,11 @@ test "the mark and the kept row go with that leaving" {
   click_each(tab, ["Kick", "Keep"])
   expect kept_figures(tab)[0].contains(", 2.64 s, 3.89 m, ")
   wind(tab, 600)
-  expect tab.count(css("g.parting")) == 0
+  expect tab.count(css("g.leaving")) == 0
   expect whole_tale(tab).any(it => it.starts_with("2.64 s It leaves the wall 3.89 m up"))
 
   // The mark is drawn to the millimeter, with the top just coming away.
-  top = points(tab, ".parting .pose")[2]
+  top = points(tab, ".leaving .pose")[2]
   expect (top.x, top.y) == (0.001, 3.885)
 }
 

@@ -148,7 +148,7 @@ test "a joint that stays on the floor while its ladder whips round isn't jolted,
 
 test "the boot isn't a jolt, and nor is leaving the wall" {
   flight = fall_of(Ladder {}, Room {}, 100).flights[0]
-  landing = flight.beats.first_where(it => it.event is :landed(_))?.frame else panic("it lands")
-  expect flight.beats.any(it => it.event is :parted(_) and it.frame < landing)
+  landing = flight.landing?.frame else panic("it lands")
+  expect flight.beats.any(it => it.event is :left_the_wall(_) and it.frame < landing)
   expect flight.film.frames.find_where(it => it.has_jolt) == landing
 }

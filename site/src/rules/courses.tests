@@ -14,7 +14,9 @@ fn course_of(film: Film) -> Course {
       found.landing = Landing { seconds: seconds(beat.frame), speed }
     }
 
-    if beat.event is :parted(parting) and found.parting is none { found.parting = parting.height }
+    if beat.event is :left_the_wall(leaving) and found.leaving is none {
+      found.leaving = leaving.height
+    }
   }
 
   found
@@ -47,7 +49,7 @@ fn expect_same_descent(ladder: Ladder, room: Room, kick: Strength?) {
     and worked.landing is some(b)
     and a.seconds.is_near(b.seconds, 0.005)
     and a.speed.is_near(b.speed, 0.05)
-  expect drawn.parting is some(a) and worked.parting is some(b) and a.is_near(b, 0.01)
+  expect drawn.leaving is some(a) and worked.leaving is some(b) and a.is_near(b, 0.01)
 }
 
 fn some_cans() -> Set<Rung> { each(Set<Rung>(), Set.of([8]), Set.of([1, 6])) }
@@ -143,7 +145,7 @@ test "the step moves the lean at which that ladder is saved by a tenth of a degr
 }
 
 // Of the falls that land in either course, how many agree, in three ways.
-data Survey { landings: Int = 0, on_time: Int = 0, at_speed: Int = 0, parted_alike: Int = 0 }
+data Survey { landings: Int = 0, on_time: Int = 0, at_speed: Int = 0, left_alike: Int = 0 }
 
 fn survey(count: Int) -> Survey {
   var found = Survey {}
@@ -154,7 +156,7 @@ fn survey(count: Int) -> Survey {
     if drawn.landing is none and worked.landing is none { continue }
 
     found.landings += 1
-    if (drawn.parting else 0.0).is_near(worked.parting else 0.0, 0.01) { found.parted_alike += 1 }
+    if (drawn.leaving else 0.0).is_near(worked.leaving else 0.0, 0.01) { found.left_alike += 1 }
     (some(a), some(b)) = (drawn.landing, worked.landing) else continue
     if a.seconds.is_near(b.seconds, 0.01) { found.on_time += 1 }
     if a.speed.is_near(b.speed, 0.1) { found.at_speed += 1 }
@@ -165,7 +167,7 @@ fn survey(count: Int) -> Survey {
 
 test "nineteen falls in twenty are told to 0.01 s, 0.1 m/s and a centimeter" {
   set_time_limit(120s)
-  Survey { landings, on_time, at_speed, parted_alike } = survey(200)
+  Survey { landings, on_time, at_speed, left_alike } = survey(200)
   expect landings > 140
-  for alike in [on_time, at_speed, parted_alike] { expect alike * 20 >= landings * 19 }
+  for alike in [on_time, at_speed, left_alike] { expect alike * 20 >= landings * 19 }
 }

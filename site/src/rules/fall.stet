@@ -3,24 +3,46 @@ import ./diagram { Diagram }
 import ./film { Film, Frame, Kick }
 import ./motion { is_lawful }
 import ./scene { Scene, Strength }
-import ./story { Beat }
+import ./story { Beat, Landing, Leaving }
 
-// `wall_pushes` has the wall's push on the top in each frame, until the ladder lands.
+// One ladder's part in a fall.
 pub type Flight {
   pub readonly film: Film,
   pub readonly beats: List<Beat>,
+  // The first time that its top leaves the wall, and the first time that it hits the floor.
+  pub readonly leaving: Leaving?,
+  pub readonly landing: Landing?,
+  // The wall's push on the top in each frame, until that landing.
   pub readonly wall_pushes: List<F64?>,
 }
-  // It has no figure for a moment with a jolt, and has one for every other.
+  claim (@landing is none) == every beat in @beats { beat.event is not :landed(_) }
+  // The wall's chart has no figure for a moment with a jolt, and has one for every other.
   claim every frame, push in @wall_pushes { (push is none) == @film.at(frame).has_jolt }
 
 fn flight(take film: Film) -> Flight {
   claim identical(result.film, old film)
 
   beats = story.beats(film)
-  end = beats.first_where(it => it.event is :landed(_))?.frame else film.last_frame()
+  landing = first_landing(beats)
+  end = landing?.frame else film.last_frame()
   wall_pushes = film.frames[..end + 1].map(wall_push)
-  Flight { film, beats, wall_pushes }
+  Flight { film, beats, leaving: first_leaving(beats), landing, wall_pushes }
+}
+
+fn first_leaving(beats: [Beat]) -> Leaving? {
+  for beat in beats {
+    if beat.event is :left_the_wall(leaving) { return leaving }
+  }
+
+  none
+}
+
+fn first_landing(beats: [Beat]) -> Landing? {
+  for beat in beats {
+    if beat.event is :landed(speed) { return Landing { frame: beat.frame, speed } }
+  }
+
+  none
 }
 
 // The forces to show at one moment. Those of a ladder that has come to rest are worked out from

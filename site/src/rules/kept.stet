@@ -8,10 +8,7 @@ import ./film { Frame, Kick }
 import ./lessons { Lesson }
 import ./scene { Ladder, Room, Rung, Scene, full_strength, top_rung }
 import ./sketch
-
-// `share` compares the top's height with where it started.
-pub data Leaving is Json { frame: Size, height: F64, share: F64 }
-pub data Landing is Json { frame: Size, speed: F64 }
+import ./story { Landing, Leaving }
 
 // What one ladder did. `paths` has each chalk's whole trace, as it's drawn.
 pub data Outcome is Json {
@@ -145,26 +142,8 @@ fn outcome(board: Board, index: Size, flight: Flight) -> Outcome {
   paths = Map.of(traces, it => (it.rung, sketch.curve(side, sketch.thinned(it.points))))
   Outcome {
     paths,
-    leaving: first_leaving(flight),
-    landing: first_landing(flight),
+    leaving: flight.leaving,
+    landing: flight.landing,
     stays_put: flight.beats.any(it => it.event == :stood),
   }
-}
-
-fn first_leaving(flight: Flight) -> Leaving? {
-  for beat in flight.beats {
-    if beat.event is :parted(parting) {
-      return Leaving { frame: beat.frame, height: parting.height, share: parting.share }
-    }
-  }
-
-  none
-}
-
-fn first_landing(flight: Flight) -> Landing? {
-  for beat in flight.beats {
-    if beat.event is :landed(speed) { return Landing { frame: beat.frame, speed } }
-  }
-
-  none
 }

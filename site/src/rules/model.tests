@@ -287,7 +287,7 @@ pub data Course {
   landing: Landing? = none,
   // How high the top was at its wall's last push, before it first got a centimeter clear. If it
   // then stayed within a millimeter for over half a second, how high it was as that stay ended.
-  parting: F64? = none,
+  leaving: F64? = none,
 }
 
 fn Model.shape(self) -> List<Point> {
@@ -322,7 +322,7 @@ pub fn course(
     for i in 0..=top { model.points[i] += model.speeds[i] * model.step }
     stayed_for = if model.points[top].x <= 0.001 { stayed_for.map(it => it + 1) } else { none }
     if 2 * (stayed_for else 0) > steps_per_second { left_at = model.points[top].y }
-    if found.parting is none and model.points[top].x > 0.01 { found.parting = left_at }
+    if found.leaving is none and model.points[top].x > 0.01 { found.leaving = left_at }
     if step * 240 % steps_per_second == 0 { found.shapes.push(model.shape()) }
   }
 
@@ -332,7 +332,7 @@ pub fn course(
 test "the model gives the textbook's answers on ice" {
   found = course(Ladder { lean: 600 }, Room {}, none, 240, 4800)
   height = 12.0.sqrt()
-  expect (found.parting else 0.0).is_near(height * 2.0 / 3.0, 0.002)
+  expect (found.leaving else 0.0).is_near(height * 2.0 / 3.0, 0.002)
 
   // It lands with all its energy but for the sideways glide.
   expect (found.landing?.speed else 0.0).is_near(

@@ -56,7 +56,7 @@ test "a foot slips just below the textbook's angle, and holds just above it" (
 }
 
 // The top's height at the wall's last push, as a share of its starting height.
-fn parting_share(ladder: Ladder) -> F64 {
+fn leaving_share(ladder: Ladder) -> F64 {
   var motion = Motion.released(ladder, Room {})
   start = motion.pose().top.y
   var last = start
@@ -70,8 +70,8 @@ fn parting_share(ladder: Ladder) -> F64 {
 
 test "on ice, a balanced ladder leaves the wall at two thirds of its starting height" {
   ladder = Ladder { lean: each(300, 600, 850), length: each(250, 450) }
-  expect parting_share(ladder).is_near(2.0 / 3.0, 0.003)
-  expect parting_share(Ladder { ..ladder, cans: Set.of([1, 9]) }).is_near(2.0 / 3.0, 0.003)
+  expect leaving_share(ladder).is_near(2.0 / 3.0, 0.003)
+  expect leaving_share(Ladder { ..ladder, cans: Set.of([1, 9]) }).is_near(2.0 / 3.0, 0.003)
 }
 
 // The wall's push is what speeds the center of mass sideways. So the ladder leaves at the lean
@@ -88,7 +88,7 @@ test "with a can off center, it leaves when the wall would have to pull" {
     rise * rise * (start - rise) / inertia
   }) else panic("the range is empty")
 
-  expect parting_share(Ladder { lean: 600, cans: Set.of([rung]) })
+  expect leaving_share(Ladder { lean: 600, cans: Set.of([rung]) })
     .is_near(F64(fastest) / 1000.0, 0.004)
 }
 

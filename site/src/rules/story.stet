@@ -1,11 +1,12 @@
 // What's worth telling about a ladder: what it will do if it's let go, and what it did.
+import json { Json }
 import ./film { Film, frames_per_second }
 import ./motion { Motion }
 import ./pose { Pose }
 import ./rest { is_steady }
 import ./scene { Ladder, Room, Roughness, Strength, roughest }
 
-// A top has parted once it's this many meters from the wall.
+// A top has left its wall once it's this many meters from it.
 const clear_of_wall = 0.01
 
 // One that's within this many meters is still against it. If it stays so for over `longest_pause`
@@ -37,13 +38,14 @@ pub fn least_floor(ladder: Ladder, room: Room) -> Roughness? {
 
 pub fn is_leaning(pose: Pose) -> Bool { pose.top.x < clear_of_wall and pose.top.y > ankle_height }
 
-// `share` compares the top's height with where it started.
-pub data Parting { height: F64, share: F64, pose: Pose }
+// These two are saved with a kept fall. `share` compares the top's height with where it started.
+pub data Leaving is Json { frame: Size, height: F64, share: F64 }
+pub data Landing is Json { frame: Size, speed: F64 }
 
 pub type Event =
   | kicked(Strength)
   | slipped
-  | parted(Parting)
+  | left_the_wall(Leaving)
   | returned
   | landed(speed: F64)
   | stood
@@ -63,7 +65,7 @@ pub fn beats(film: Film) -> List<Beat> {
 
   if first_slip(film) is some(beat) { found.push(beat) }
   found.append(wall_beats(film))
-  if first_landing(film) is some(beat) { found.push(beat) }
+  if landing_beat(film) is some(beat) { found.push(beat) }
   found.push(ending(film))
   found.sorted_by(beat => beat.frame)
 }
@@ -81,7 +83,7 @@ fn wall_beats(film: Film) -> List<Beat> {
       if is_away and is_leaning(shot.pose) { found.push(Beat { frame, event: :returned }) }
       (last_push, is_away) = (frame, false)
     } else if not is_away and shot.pose.top.x > clear_of_wall {
-      if parting_after(film, last_push) is some(beat) { found.push(beat) }
+      if leaving_after(film, last_push) is some(beat) { found.push(beat) }
       is_away = true
     }
   }
@@ -89,8 +91,9 @@ fn wall_beats(film: Film) -> List<Beat> {
   found
 }
 
-// The top takes a while to get clear, so its parting is dated back.
-fn parting_after(film: Film, last_push: Size) -> Beat? {
+// The top takes a while to get clear, so its leaving is dated back to the wall's last push, or to
+// the end of a long stay against the wall.
+fn leaving_after(film: Film, last_push: Size) -> Beat? {
   stay = film.frames[last_push + 1..].find_where(it => it.pose.top.x > against_wall)
     else panic("this top got clear of its wall")
   (frame, height) = if stay > longest_pause {
@@ -101,14 +104,11 @@ fn parting_after(film: Film, last_push: Size) -> Beat? {
 
   start = film.at(0).pose.top.y
   if min(start, height) < ankle_height { return none }
-  Beat {
-    frame,
-    event: :parted(Parting { height, share: height / start, pose: film.at(frame).pose }),
-  }
+  Beat { frame, event: :left_the_wall(Leaving { frame, height, share: height / start }) }
 }
 
 // A foot may skip along the floor, but that isn't a landing.
-fn first_landing(film: Film) -> Beat? {
+fn landing_beat(film: Film) -> Beat? {
   for frame, shot in film.frames {
     if shot.knocks.first_where(it => it.face == :floor and it.joint != :foot) is some(touch) {
       return Beat { frame, event: :landed(touch.knock) }

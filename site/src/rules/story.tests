@@ -1,10 +1,10 @@
 import ./helpers { events }
 
-test "on ice, a ladder slips, parts at two thirds, lands and stops" {
+test "on ice, a ladder slips, leaves its wall at two thirds, lands and stops" {
   expect events(Film(Ladder { lean: 600 }, Room {}, none))
-      is [:slipped, :parted(parting), :landed(speed), :stopped]
-    and parting.share.is_near(2.0 / 3.0, 0.002)
-    and parting.height.is_near(2.31, 0.01)
+      is [:slipped, :left_the_wall(leaving), :landed(speed), :stopped]
+    and leaving.share.is_near(2.0 / 3.0, 0.002)
+    and leaving.height.is_near(2.31, 0.01)
     // It lands with all its energy but for the sideways glide: v * v = 3 g h (1 - sin^2 / 9).
     and speed.is_near(9.667, 0.02)
 }
@@ -19,11 +19,11 @@ test "a rough floor catches a kicked foot" {
 
 test "a foot that's stopped short rocks the top off the wall and back" {
   expect events(Film(Ladder {}, Room { floor: 90 }, 100))
-    is [:kicked(100), :slipped, :parted(_), :returned, :stopped]
+    is [:kicked(100), :slipped, :left_the_wall(_), :returned, :stopped]
 }
 
-test "a ladder that's already flat has no height to part from" {
-  expect not events(Film(Ladder { lean: 0 }, Room {}, 100)).any(it => it is :parted(_))
+test "a ladder that's already flat has no height to leave from" {
+  expect not events(Film(Ladder { lean: 0 }, Room {}, 100)).any(it => it is :left_the_wall(_))
 }
 
 test "a bare ladder at 60 degrees needs a friction of half its cotangent, which is 0.289" {
@@ -71,9 +71,9 @@ test "the forecast agrees with the film on the smoothest floor that's said to ho
 fn expect_true_leavings(film: Film) {
   is_near = film.frames.map(it => it.pose.top.x <= 0.001)
   for Beat { frame, event } in beats(film) {
-    :parted(parting) = event else continue
+    :left_the_wall(leaving) = event else continue
     shot = film.at(frame)
-    expect parting.pose == shot.pose and parting.share == parting.height / film.at(0).pose.top.y
+    expect leaving.frame == frame and leaving.share == leaving.height / film.at(0).pose.top.y
 
     // It never goes on to stand there for over half a second.
     expect is_near[frame + 1..min(frame + 122, is_near.size)].has(false)
@@ -82,12 +82,12 @@ fn expect_true_leavings(film: Film) {
     push = film.frames[..frame + 1].find_last_where(it => it.push_height is not none)
       else panic("it was pushed")
     if push == frame {
-      expect shot.push_height == parting.height
+      expect shot.push_height == leaving.height
     } else {
       expect frame - push > 120
         and not is_near[push + 1..frame + 1].has(false)
         and not is_near[frame + 1]
-      expect parting.height == shot.pose.top.y
+      expect leaving.height == shot.pose.top.y
     }
   }
 }
@@ -115,9 +115,9 @@ test "so does that of a steep hinged ladder on a rough floor" {
   expect_true_leavings(Film(ladder, room, each(none, some(100))))
 }
 
-test "a top that stays in its corner until it's lying on the floor has no height to part from" {
+test "a top that stays in its corner until it's lying on the floor has no height to leave from" {
   lying = Film(Ladder { length: 414, lean: 96 }, Room { left_wall: 72, floor: 45 }, none)
     .kicked_at(210, 90)
   expect lying.at(210).pose.top.length() < 0.001 and lying.at(9999).pose.top.x > 0.01
-  expect not beats(lying).any(it => it.event is :parted(_))
+  expect not beats(lying).any(it => it.event is :left_the_wall(_))
 }

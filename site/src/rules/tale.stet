@@ -11,7 +11,7 @@ spec fn tells(lines: [Line], ladder: Size?, beat: Beat) -> Bool {
 
 // Whether a ladder's own beat has to be told.
 spec fn is_wanted(beat: Beat, flight: Flight, fall: Fall) -> Bool {
-  beat.event is :parted(_) | :landed(_) | :stood
+  beat.event is :left_the_wall(_) | :landed(_) | :stood
     or fall.flights.size == 1
     or every other in flight.beats { other.event is not :landed(_) }
 }
@@ -69,7 +69,7 @@ pub fn lines(fall: Fall) -> List<Line> {
       }
     }
 
-    is_brief = fall.flights.size > 1 and flight.beats.any(it => it.event is :landed(_))
+    is_brief = fall.flights.size > 1 and flight.landing is not none
     own = flight.beats.filter(it => is_told(it.event, is_brief))
     told.append(own.map(beat => Line { ladder: index, beat }))
   }
@@ -79,7 +79,7 @@ pub fn lines(fall: Fall) -> List<Line> {
 
 // Among several ladders, one that lands only gets the lines that are worth comparing.
 table is_told(event: Event, is_brief: Bool) -> Bool {
-  :kicked(_)                         | _ => false
-  :parted(_) or :landed(_) or :stood | _ => true
-  _                                  | _ => not is_brief
+  :kicked(_)                                | _ => false
+  :left_the_wall(_) or :landed(_) or :stood | _ => true
+  _                                         | _ => not is_brief
 }

@@ -23,7 +23,7 @@ test "among others, a ladder that stays up is told of just as it would be alone"
   for index, ladder in scene.ladders {
     var alone = beats_of(lines(Fall.with_kicks(Scene { ..scene, ladders: [ladder] }, kicks)), 0)
     if scene.ladders.size > 1 and alone.any(it => it.event is :landed(_)) {
-      alone.retain(it => it.event is :parted(_) | :landed(_))
+      alone.retain(it => it.event is :left_the_wall(_) | :landed(_))
     }
 
     expect beats_of(told, index) == alone

@@ -5,7 +5,6 @@ import ../rules/ideal
 import ../rules/pose { Pose }
 import ../rules/scene { Ladder, Side }
 import ../rules/sketch { curve }
-import ../rules/story { Parting }
 import ../state/display
 import ../state/session
 import ./words
@@ -72,7 +71,7 @@ view FreeMarks(index: Size, side: Side) {
     if display.shows(:copies) {
       <Copies side={side} poses={free_copies(session.board.poses(index, :free, session.frame))}/>
     }
-    if first_parting(index) is some(parting) { <PartingMark side={side} parting={parting}/> }
+    if leaving_pose(index) is some(pose) { <LeavingMark side={side} pose={pose}/> }
     <Traces index={index} side={side} run={:free} frame={session.frame}/>
   </g>
 }
@@ -117,20 +116,18 @@ view Traces(index: Size, side: Side, run: Run, frame: Size) {
   }
 }
 
-fn first_parting(index: Size) -> Parting? {
+// The ladder as its top first left the wall, once the fall has got that far.
+fn leaving_pose(index: Size) -> Pose? {
   fall = try session.board.fall
-  for beat in fall.flights[index].beats {
-    if beat.frame <= session.frame and beat.event is :parted(parting) { return parting }
-  }
-
-  none
+  flight = fall.flights[index]
+  leaving = try flight.leaving
+  if leaving.frame <= session.frame { flight.film.at(leaving.frame).pose } else { none }
 }
 
-// The ladder as it was when the wall stopped pushing it.
-view PartingMark(side: Side, parting: Parting) {
-  Pose { foot, knee, top } = parting.pose
+view LeavingMark(side: Side, pose: Pose) {
+  Pose { foot, knee, top } = pose
 
-  <g class="parting">
+  <g class="leaving">
     <path class="pose" d={curve(side, [foot, knee, top])}/>
     <path
       class="pointer"

@@ -4,7 +4,7 @@ p, ol { margin: 0; padding: 0 }
 .hint { margin-top: 0.9em; font-size: 0.85em }
 .need, .hint, .when { color: var(--chalk-faint) }
 li { display: grid; grid-template-columns: 3.2em 1fr; margin-block: 0 0.25em; list-style: none }
-.parting { color: var(--real) }
+.leaving { color: var(--real) }
 b { color: var(--timber) }
 
 /* On a phone the notes are above the cards, so unseen lines keep the room that they'll grow into. */

@@ -24,7 +24,7 @@ pub view Notes() {
         <ol aria-live="polite">
           for Line { ladder, beat } in told_so_far(@lines)
               key "{ladder else 0} {beat.frame} {sentence(beat.event)}" {
-            <li class.parting={beat.event is :parted(_)}>
+            <li class.leaving={beat.event is :left_the_wall(_)}>
               <span class="when">{words.time(beat.frame)}</span>
               <span>
                 if @is_crowded and ladder is some(index) { <Name index={index}/> }
@@ -56,14 +56,14 @@ fn longest_lines(lines: [Line]) -> Text {
 }
 
 table sentence(event: Event) -> Text {
-  :kicked(strength) => kick_sentence(strength)
-  :slipped          => "The foot slips."
-  :parted(parting)  => "It leaves the wall {words.meters(parting.height)} up, at {words.percent(parting.share)} of its starting height."
-  :returned         => "It falls back on the wall."
-  :landed(speed)    => "It hits the floor at {words.speed(speed)}."
-  :stood            => "It stays put."
-  :stopped          => "It comes to rest."
-  :cut_off          => "It's still moving when the recording ends."
+  :kicked(strength)       => kick_sentence(strength)
+  :slipped                => "The foot slips."
+  :left_the_wall(leaving) => "It leaves the wall {words.meters(leaving.height)} up, at {words.percent(leaving.share)} of its starting height."
+  :returned               => "It falls back on the wall."
+  :landed(speed)          => "It hits the floor at {words.speed(speed)}."
+  :stood                  => "It stays put."
+  :stopped                => "It comes to rest."
+  :cut_off                => "It's still moving when the recording ends."
 }
 
 fn kick_sentence(strength: Strength) -> Text {
