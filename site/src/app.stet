@@ -4,6 +4,7 @@ import icons { Icon }
 import widgets/shortcuts
 import widgets/toasts
 import widgets/tooltips
+import ./state/changes  // Nothing calls it, but its tasks save the board.
 import ./state/sound
 import ./views/controls { Controls }
 import ./views/help

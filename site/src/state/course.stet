@@ -5,17 +5,10 @@ import ../rules/scene { Scene }
 import ../rules/shelf { Number }
 import ./display
 import ./keeping
-import ./saves { Saved }
+import ./saves
 import ./session
 
 pub var lesson = saves.opening().lesson
-
-task save {
-  restart on @lesson, session.board.scene, session.settled_scene, keeping.shelf
-
-  now = Saved { lesson: @lesson, scene: session.board.scene, shelf: keeping.shelf }
-  saves.write(now, Saved { ..now, scene: session.settled_scene })
-}
 
 task suit_lesson {
   restart on @lesson

@@ -2,15 +2,13 @@
 import ../rules/board { Board }
 import ../rules/diagram { Diagram }
 import ../rules/film { Frame, Kick, frames_per_second }
-import ../rules/scene { Ladder, Lean, Scene, Strength, upright }
+import ../rules/scene { Lean, Scene, Strength }
 import ../rules/sketch { Camera }
 import ./display
 import ./keeping
 import ./saves
 import ./sound
-
-// In tenths of a degree a second.
-const tour_speed = 420.0
+import ./tour
 
 const slow_pace = 0.25
 
@@ -60,52 +58,19 @@ pub fn select(index: Size) {
 // Takes a ladder in hand, and moves it through the ideal motion to this lean.
 pub fn guide(index: Size, lean: Lean) {
   stand_up()
-  if index < @ladders.size { @board.guide(index, lean) }
+  if index < @ladders.size { set_lean(index, lean) }
 }
 
-// The leans that the latest tour started from, if it had no new curve to draw.
-var retraced_from: List<Lean>? = none
-
-// The scene, less the passing leans of a tour that's going to leave it as it was.
-pub live settled_scene = if tour.running and @retraced_from is some(homes) {
-  at_home = List.filled_by(@ladders.size, i => Ladder { ..@ladders[i], lean: homes[i] })
-  Scene { ..@board.scene, ladders: at_home }
-} else {
-  @board.scene
-}
-
-// Guides every ladder upright, then flat, and then back to where it was.
-pub action tour() {
-  skip if running
-
-  @stance = :held
-  homes = @ladders.map(it => it.lean)
-  has_whole_curves = @ladders.all(it => it.has_swept(0) and it.has_swept(upright))
-  @retraced_from = if has_whole_curves { homes } else { none }
-  await glide_to(homes.map(_ => Lean(upright)))
-  await glide_to(homes.map(_ => Lean(0)))
-  await glide_to(homes)
-}
-
-fn glide_to(goals: List<Lean>) {
-  var last_time = await Window.next_frame()
-  while @ladders.map(it => it.lean) != goals {
-    now = await Window.next_frame()
-    stride = (elapsed(last_time, now) * tour_speed).to_int_clamped(1, upright)
-    last_time = now
-    for index, goal in goals {
-      lean = @ladders[index].lean
-      @board.guide(index, goal.clamp(lean - stride, lean + stride))
-    }
-  }
-}
+// These two are what the hand does, for the tour to use without stopping itself.
+pub fn hold() { @stance = :held }
+pub fn set_lean(index: Size, lean: Lean) { @board.guide(index, lean) }
 
 // The seconds between two animation frames. A hidden tab gets none, so a long gap is cut short.
-fn elapsed(last_time: F64, now: F64) -> F64 { min(now - last_time, 100.0) / 1000.0 }
+pub fn elapsed(last_time: F64, now: F64) -> F64 { min(now - last_time, 100.0) / 1000.0 }
 
 pub fn stand_up() {
   tour.stop()
-  @stance = :held
+  hold()
 }
 
 pub fn let_go() { drop(is_kicked: false) }

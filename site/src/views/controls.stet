@@ -4,6 +4,7 @@ import ../rules/scene { full_strength, gentlest }
 import ../rules/shelf { Verdict }
 import ../state/keeping
 import ../state/session
+import ../state/tour
 import ./setup { Slider }
 import ./words
 
@@ -14,7 +15,7 @@ pub view Controls() {
         <Icon name={icons.footprints}/>"Kick"
       </button>
       <button on.click={session.let_go()}><Icon name={icons.arrow_down_to_line}/>"Let go"</button>
-      <button disabled={session.tour.running} on.click={session.tour()}>
+      <button disabled={tour.is_running} on.click={tour.start()}>
         <Icon name={icons.hand}/>"Guide"
       </button>
       <button disabled={not session.is_free} on.click={session.stand_up()}>

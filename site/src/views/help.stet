@@ -2,6 +2,7 @@
 import widgets/dialog
 import widgets/shortcuts
 import ../state/session
+import ../state/tour
 
 pub table Shortcut | keys: shortcuts.Keys | label: Str {
   kick             | "k"                  | "Kick"
@@ -26,7 +27,7 @@ pub fn run(shortcut: Shortcut) {
   match shortcut {
     :kick => session.kick()
     :let_go => session.let_go()
-    :guide => session.tour()
+    :guide => tour.start()
     :stand_up => session.stand_up()
     :play => session.play_or_pause()
     :back => session.wind_to(max(session.frame - frames_per_step, 0))
