@@ -4,7 +4,8 @@ import vectors { vec2 }
 import ./pose { Point, Pose, distance_to_segment, up_slope }
 import ./scene { Ladder, Lean, Rung, Sweep, upright }
 
-pub fn radians(lean: Lean) -> F64 { (F64(lean) / 10.0).to_radians() }
+pub fn degrees(lean: Lean) -> F64 { F64(lean) / 10.0 }
+pub fn radians(lean: Lean) -> F64 { degrees(lean).to_radians() }
 
 // How much steeper than the lean the lower half is, and how much flatter the upper half is.
 pub fn half_bend(ladder: Ladder) -> F64 {

@@ -5,7 +5,7 @@ import widgets/toasts
 import ../rules/shelf { Number }
 import ../state/course
 import ../state/keeping
-import ./rows { Figure, Row, as_sheet, rows_of }
+import ./rows { Column, Row, as_sheet, rows_of }
 
 pub view KeptFalls() {
   if keeping.shelf.entries.is_empty() { return }
@@ -36,7 +36,7 @@ fn columns() -> List<data_table.Column> {
     data_table.column("name", "Fall", sortable: false),
     data_table.column("setup", "Set-up", sortable: false, cell_class: "wrap"),
   ]
-    + Figure.all.map(it => {
+    + Column.all.map(it => {
       data_table.column(it.name, it.heading, sortable: false, numeric: true, has_data: false)
     })
 }
@@ -47,8 +47,8 @@ view KeptTable() {
 
   <data_table.Table table={@table} label="Kept falls">
     view cell(row, field) {
-      if Figure.from_name(field) is some(figure) {
-        {row.figures.get(figure) else "–"}
+      if Column.from_name(field) is some(column) {
+        {row.figures.get(column).map(it => column.unit.with_symbol(it)) else "–"}
       } else if field == "name" {
         <Name row={row}/>
       } else {

@@ -1,29 +1,31 @@
 // What the table of kept falls says of each ladder.
 import fields
-import ../rules/film { Kick }
+import ../rules/film { Kick, seconds }
 import ../rules/ideal
 import ../rules/kept { Kept, Outcome }
 import ../rules/scene { Ladder, Room, Surface, full_strength }
 import ../rules/shelf { Number, Shelf }
-import ./words
+import ./words { Unit }
 
-pub table Figure | heading: Str      | unit: Str {
-  lean           | "Lean"            | "°"
-  start          | "Starting height" | "m"
-  leaving_time   | "Leaves wall at"  | "s"
-  leaving_height | "Leaving height"  | "m"
-  leaving_share  | "Share of start"  | "%"
-  landing_time   | "Hits floor at"   | "s"
-  landing_speed  | "Landing speed"   | "m/s"
+// The columns that hold figures.
+pub table Column | heading: Str      | unit: Unit {
+  lean           | "Lean"            | :degrees
+  start          | "Starting height" | :meters
+  leaving_time   | "Leaves wall at"  | :seconds
+  leaving_height | "Leaving height"  | :meters
+  leaving_share  | "Share of start"  | :percent
+  landing_time   | "Hits floor at"   | :seconds
+  landing_speed  | "Landing speed"   | :meters_a_second
 }
 
-// `index` is the ladder's place in its fall, and `figures` has only those of what happened.
+// `index` is the ladder's place in its fall, and `figures` has only those of what happened, each
+// in its column's unit.
 pub data Row {
   number: Number,
   index: Size,
   name: Text,
   setup: Text,
-  figures: Map<Figure, Text> = Map(),
+  figures: Map<Column, F64> = Map(),
 }
 
 pub Row is fields.Fields { skip figures }
@@ -49,34 +51,33 @@ pub fn rows_of(shelf: Shelf) -> List<Row> {
 // The table as a spreadsheet takes it, with the units in the headings. No cell has a tab or a line
 // break in it, so none needs quotes.
 pub fn as_sheet(rows: [Row]) -> Text {
-  headings: List<Text> = ["Fall", "Set-up"] + Figure.all.map(it => "{it.heading} ({it.unit})")
-  lines = rows.map(row => [row.name, row.setup] + Figure.all.map(it => bare(row, it)))
+  headings: List<Text> =
+    ["Fall", "Set-up"] + Column.all.map(it => "{it.heading} ({it.unit.symbol})")
+  lines = rows.map(row => [row.name, row.setup] + Column.all.map(it => bare(row, it)))
   ([headings] + lines).map(cells => cells.join("\t")).join("\n")
 }
 
-fn bare(row: Row, figure: Figure) -> Text {
-  shown = row.figures.get(figure) else return ""
-  number = shown.strip_suffix(figure.unit) else panic("a figure ends with its unit")
-  number.trim()
+fn bare(row: Row, column: Column) -> Text {
+  column.unit.number(row.figures.get(column) else return "")
 }
 
 pub fn name(number: Number, fall: Kept, index: Size) -> Text {
   if fall.scene.ladders.size > 1 { "{number}{words.letter(index)}" } else { "{number}" }
 }
 
-fn figures(ladder: Ladder, outcome: Outcome) -> Map<Figure, Text> {
-  var found = Map<Figure, Text>()
-  found[:lean] = words.angle(ladder.lean)
-  found[:start] = words.meters(ideal.pose_at(ladder, ladder.lean).top.y)
+fn figures(ladder: Ladder, outcome: Outcome) -> Map<Column, F64> {
+  var found = Map<Column, F64>()
+  found[:lean] = ideal.degrees(ladder.lean)
+  found[:start] = ideal.pose_at(ladder, ladder.lean).top.y
   if outcome.leaving is some(leaving) {
-    found[:leaving_time] = words.time(leaving.frame)
-    found[:leaving_height] = words.meters(leaving.height)
-    found[:leaving_share] = words.percent(leaving.share)
+    found[:leaving_time] = seconds(leaving.frame)
+    found[:leaving_height] = leaving.height
+    found[:leaving_share] = leaving.share * 100.0
   }
 
   if outcome.landing is some(landing) {
-    found[:landing_time] = words.time(landing.frame)
-    found[:landing_speed] = words.speed(landing.speed)
+    found[:landing_time] = seconds(landing.frame)
+    found[:landing_speed] = landing.speed
   }
 
   found
