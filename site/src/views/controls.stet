@@ -5,7 +5,7 @@ import ../rules/shelf { Verdict }
 import ../state/keeping
 import ../state/session
 import ../state/tour
-import ./setup { Slider }
+import ./inputs { Slider }
 import ./words
 
 pub view Controls() {

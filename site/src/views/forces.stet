@@ -9,18 +9,20 @@ pub view Forces() {
   live all = lay_out(session.diagram, session.ladder.side, session.camera, display.lettering)
 
   <g class="forces" font-size={font_size * display.lettering}>
-    if @all.first_where(arrow => arrow.kind == :weight) is some(arrow) { <Figure arrow={arrow}/> }
+    if @all.first_where(arrow => arrow.kind == :weight) is some(arrow) {
+      <ForceArrow arrow={arrow}/>
+    }
     for touch in session.diagram.touches key "{touch.joint.name} {touch.face.name}" {
       <g data-face={touch.face.name}>
         for arrow in @all.filter(it => it.touch == touch) key arrow.kind.name {
-          <Figure arrow={arrow}/>
+          <ForceArrow arrow={arrow}/>
         }
       </g>
     }
   </g>
 }
 
-view Figure(arrow: Arrow) {
+view ForceArrow(arrow: Arrow) {
   (tail, tip) = (arrow.tail, arrow.tip)
   heading = (tip - tail).normalize_or_zero()
   head = min(head_length, (tip - tail).length())

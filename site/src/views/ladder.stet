@@ -7,7 +7,7 @@ import ./words
 // How far a can hangs below its rung, in the drawing's units.
 const can_drop = 380.0
 
-pub view Figure(index: Size, ladder: Ladder, pose: Pose) {
+pub view LadderDrawing(index: Size, ladder: Ladder, pose: Pose) {
   spots = List.filled_by(top_rung + 1, rung => sketch.spot(ladder.side, pose.at(Rung(rung))))
   rail = [spots[0], spots[middle_rung], spots[top_rung]]
   rungs = spots[1..top_rung].map(spot => line([spot, behind(spot)])).join("")

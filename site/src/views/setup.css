@@ -5,11 +5,7 @@ aside { display: grid; grid-template-columns: repeat(auto-fit, minmax(18rem, 1fr
 .swatch { display: inline-block; width: 0.6em; height: 0.6em; border-radius: 50%; background: var(--timber) }
 .spread { display: flex; align-items: center; justify-content: space-between; gap: 0.5rem }
 .finish > .spread > span { font-weight: 600 }
-
-.slider { display: grid; grid-template-columns: 4.4em 1fr 3.7em; align-items: center; gap: 0.4rem }
-.slider input { width: 100%; min-width: 0; margin: 0 }
-.slider .number { text-align: right }
-.finish .slider > :first-child, small { color: var(--muted-foreground) }
+.finish :global(.slider > :first-child), small { color: var(--muted-foreground) }
 
 .rungs { display: grid; grid-template-columns: repeat(11, 1fr); gap: 0.2rem 2px }
 .rungs > span { grid-column: 1 / -1 }

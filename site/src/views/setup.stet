@@ -4,6 +4,7 @@ import widgets/tabs
 import ../rules/scene { Rung, Surface, icy, max_ladders, rough, roughest, top_rung, upright }
 import ../state/session
 import ../state/workshop { Fitting }
+import ./inputs { Choice, Slider }
 import ./words
 
 pub view Setup() {
@@ -172,33 +173,5 @@ view Finish(surface: Surface) {
       shown={words.friction(roughness)}
       on.slide={workshop.set_roughness(surface, value)}
     />
-  </div>
-}
-
-pub view Choice(is_on: Bool, on.pick, children: view(), ...button) {
-  <button class="small" aria-pressed={is_on} on.click={on.pick()} ...>children()</button>
-}
-
-pub view Slider(
-  label: Str,
-  name: Str? = none,
-  low: Int,
-  high: Int,
-  at: Int,
-  shown: Str,
-  on.slide: Int,
-) {
-  <div class="slider">
-    <span aria-hidden="true">{label}</span>
-    <input
-      type="range"
-      aria-label={name else label}
-      aria-valuetext={shown}
-      min={low}
-      max={high}
-      value={at}
-      on.input={on.slide(value)}
-    />
-    <span class="number" aria-hidden="true">{shown}</span>
   </div>
 }

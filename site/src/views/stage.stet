@@ -6,7 +6,7 @@ import ../state/session
 import ./effects { Effects }
 import ./forces { Forces }
 import ./kept_marks { KeptMarks, KeptNumbers }
-import ./ladder
+import ./ladder { LadderDrawing }
 import ./marks { Equation, Marks, Reflections }
 import ./room
 
@@ -48,7 +48,7 @@ view Scenery() {
   }
   if display.shows(:guided) { <Equation ladder={session.ladder}/> }
   for index, shot in session.shots key index {
-    <ladder.Figure index={index} ladder={session.ladders[index]} pose={shot.pose}/>
+    <LadderDrawing index={index} ladder={session.ladders[index]} pose={shot.pose}/>
     if session.is_free {
       <Effects index={index} side={session.ladders[index].side}/>
     }

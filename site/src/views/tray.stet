@@ -1,7 +1,7 @@
 // The small switches under the controls.
 import ../state/display { Layer }
 import ../state/workshop { Fitting }
-import ./setup { Choice }
+import ./inputs { Choice }
 
 pub view Tray() {
   <div class="tray">
