@@ -61,7 +61,7 @@ pub fn guide(index: Size, lean: Lean) {
   if index < @ladders.size { set_lean(index, lean) }
 }
 
-// These two are what the hand does, for the tour to use without stopping itself.
+// Unlike `stand_up` and `guide`, these two don't stop a tour, so the tour itself can use them.
 pub fn hold() { @stance = :held }
 pub fn set_lean(index: Size, lean: Lean) { @board.guide(index, lean) }
 
