@@ -17,13 +17,33 @@ fn expect_readable(arrows: [Arrow], camera: Camera, lettering: F64) {
   for i, arrow in arrows {
     expect is_on_board(camera, arrow.tip, vec2(67.0, 67.0))
     expect is_on_board(camera, arrow.label_at, half_size(arrow, lettering))
-    expect (arrow.label_at - arrow.tip).length() < 2000.0
     for other in arrows[..i] {
       room = (arrow.label_at - other.label_at).abs()
         - half_size(arrow, lettering)
         - half_size(other, lettering)
       expect room.x > 0.0 or room.y > 0.0
     }
+  }
+}
+
+fn expect_readable_fall(film: Film, side: Side, camera: Camera, lettering: F64) {
+  for i, frame in film.frames {
+    // A knock has the longest arrows and labels.
+    if i % 16 != 0 and frame.knocks.is_empty() and i != film.last_frame() { continue }
+    diagram = Diagram(frame.motion)
+    arrows = lay_out(diagram, side, camera, lettering)
+    expect arrows[0].kind == :weight and (arrows[0].tip - arrows[0].tail).y.is_near(1100.0, 1e-6)
+    expect_readable(arrows, camera, lettering)
+
+    // A label also has to be near its arrow, of those that the page draws. In a jolt, that's only
+    // the weight.
+    drawn = if frame.has_jolt and diagram.posture == :moving {
+      lay_out(Diagram.jolted(frame.motion), side, camera, lettering)
+    } else {
+      arrows
+    }
+
+    for arrow in drawn { expect (arrow.label_at - arrow.tip).length() < 2000.0 }
   }
 }
 
@@ -37,14 +57,22 @@ test "any ladder's arrows can be read all through its fall, on any screen and in
   set_time_limit(120s)
   camera = if is_starry { Camera.on_corner(ladder.side) } else { Camera {} }
   lettering = if is_phone { 1.7 } else { 1.0 }
-  film = Film(ladder, room, kick)
-  for i, frame in film.frames {
-    // A knock has the longest arrows and labels.
-    if i % 16 != 0 and frame.knocks.is_empty() and i != film.last_frame() { continue }
-    arrows = lay_out(Diagram(frame.motion), ladder.side, camera, lettering)
-    expect arrows[0].kind == :weight and (arrows[0].tip - arrows[0].tail).y.is_near(1100.0, 1e-6)
-    expect_readable(arrows, camera, lettering)
+  expect_readable_fall(Film(ladder, room, kick), ladder.side, camera, lettering)
+}
+
+test "so can those of one whose landing crowds seven labels into a corner of a phone's board" {
+  cans: Set<scene.Rung> = Set.of([10])
+  ladder = Ladder {
+    side: :right,
+    length: 250,
+    is_hinged: true,
+    bend: 40,
+    lean: 0,
+    cans,
+    can_mass: 11,
   }
+
+  expect_readable_fall(Film(ladder, Room { floor: 3 }, 5), ladder.side, Camera {}, 1.7)
 }
 
 test "each force on a resting ladder has an arrow the right way, unless it rounds to nothing" (
